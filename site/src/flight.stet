@@ -1,0 +1,168 @@
+// How the chef's body moves: thrust, spin, gravity, and what happens when he hits something.
+import math { pi, tau }
+import ./boiler { Ears, Jets }
+import ./geometry { Point, Rect }
+import ./kitchen { Block }
+import ./sight { Gaze }
+
+pub const ticks_per_second = 120
+const tick_seconds = 1.0 / F64(ticks_per_second)
+
+// These are in units, radians and seconds. One ear alone can't quite lift him.
+pub const gravity = 480.0
+pub const ear_thrust = 450.0
+pub const air_drag = 1.15
+const ear_spin = 8.5
+const spin_drag = 4.5
+
+// His tall hat slowly pulls him upright, like a balloon on a string.
+const righting = 5.0
+
+// The share of his speed that he keeps when he bounces off a wall or a ceiling.
+const bounce = 0.35
+
+// He turns to look the way he's going once he drifts faster than this.
+const turning_speed = 25.0
+
+pub const safe_speed = 310.0
+pub const safe_lean = 0.8
+
+// He collides as an upright box of this size, however he leans.
+pub const half_width = 24.0
+pub const half_height = 36.0
+
+pub table Facing | sign: F64 {
+  left           | -1.0
+  right          | 1.0
+}
+
+// x and y are his middle, and `lean` is clockwise from upright.
+pub data Body {
+  x: F64,
+  y: F64,
+  speed_x: F64 = 0.0,
+  speed_y: F64 = 0.0,
+  lean: F64 = 0.0,
+  spin: F64 = 0.0,
+  facing: Facing = :right,
+}
+
+pub fn Body.standing_at(spot: Point, facing: Facing) -> Body {
+  Body { x: F64(spot.x), y: F64(spot.y) + half_height, facing }
+}
+
+pub fn Body.feet(self) -> Point { point_near(@x, @y - half_height) }
+
+// He looks straight out of his face, so his view tips as he leans.
+pub fn Body.gaze(self) -> Gaze {
+  length = 1000.0 * @facing.sign
+  Gaze {
+    eye: point_near(@x, @y),
+    direction: point_near(length * @lean.cos(), -length * @lean.sin()),
+  }
+}
+
+fn point_near(x: F64, y: F64) -> Point {
+  Point { x: x.round().to_int_clamped(), y: y.round().to_int_clamped() }
+}
+
+pub fn lifts_off(jets: Jets) -> Bool { F64(jets.total()) * thrust_per_unit > gravity }
+
+const thrust_per_unit = ear_thrust / F64(boiler.ear_flow)
+const spin_per_unit = ear_spin / F64(boiler.ear_flow)
+
+// On the ground, one ear turns him the way that it would push him. That needs no steam.
+pub fn Body.turned_by(self, ears: Ears) -> Body {
+  if ears.left == ears.right { return self }
+  Body { ..self, facing: if ears.left { :right } else { :left } }
+}
+
+// The steam pushes him toward the top of his hat, and spins him away from the ear that gives more.
+pub fn Body.pushed_by(self, jets: Jets) -> Body {
+  claim if jets.total() == 0 { identical(result, self) }
+
+  if jets.total() == 0 { return self }
+  push = F64(jets.total()) * thrust_per_unit * tick_seconds
+  Body {
+    ..self,
+    speed_x: @speed_x + push * @lean.sin(),
+    speed_y: @speed_y + push * @lean.cos(),
+    spin: @spin + F64(jets.left - jets.right) * spin_per_unit * tick_seconds,
+  }
+}
+
+pub type Crash = too_fast | too_tilted
+pub type Contact = clear | bump | landing(Point) | crash(Crash)
+pub data Motion { body: Body, contact: Contact }
+
+// One tick of falling, drifting and hitting things.
+pub fn Body.coast(self, blocks: [Block]) -> Motion {
+  var body = @pulled()
+  var contact = Contact.clear
+
+  next_x = body.x + body.speed_x * tick_seconds
+  if obstacle(next_x, body.y, blocks) is none {
+    body.x = next_x
+  } else {
+    if body.speed_x.abs() > 60.0 { contact = :bump }
+    body.speed_x *= -bounce
+  }
+
+  next_y = body.y + body.speed_y * tick_seconds
+  match obstacle(body.x, next_y, blocks) {
+    none => body.y = next_y
+    some(rect) if body.speed_y < 0.0 => return body.touch_down(rect)
+    some(_) => {
+      if body.speed_y > 60.0 { contact = :bump }
+      body.speed_y *= -bounce
+    }
+  }
+
+  Motion { body, contact }
+}
+
+// What gravity, the air and his hat do to him in a tick.
+fn Body.pulled(self) -> Body {
+  spin = @spin - (righting * @lean.sin() + spin_drag * @spin) * tick_seconds
+  Body {
+    ..self,
+    speed_x: @speed_x - air_drag * @speed_x * tick_seconds,
+    speed_y: @speed_y - (gravity + air_drag * @speed_y) * tick_seconds,
+    spin,
+    lean: (@lean + spin * tick_seconds + pi).floor_mod(tau) - pi,
+    facing: if @speed_x.abs() < turning_speed {
+      @facing
+    } else if @speed_x > 0.0 {
+      :right
+    } else {
+      :left
+    },
+  }
+}
+
+// Why he would crash if he met the floor now, if he would.
+pub fn Body.landing_fault(self) -> Crash? {
+  if @lean.abs() > safe_lean { return :too_tilted }
+  if -@speed_y > safe_speed { return :too_fast }
+  none
+}
+
+fn Body.touch_down(self, floor: Rect) -> Motion {
+  spot = Point { x: point_near(@x, @y).x, y: floor.top }
+  contact: Contact = if @landing_fault() is some(fault) { :crash(fault) } else { :landing(spot) }
+  Motion { body: Body.standing_at(spot, @facing), contact }
+}
+
+// The solid block that he would be inside, if his middle were here.
+pub fn obstacle(x: F64, y: F64, blocks: [Block]) -> Rect? {
+  for block in blocks {
+    rect = block.rect
+    if block.material.stops_chef
+        and F64(rect.bottom) - half_height < y < F64(rect.top) + half_height
+        and F64(rect.left) - half_width < x < F64(rect.right) + half_width {
+      return rect
+    }
+  }
+
+  none
+}
