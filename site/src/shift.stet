@@ -1,0 +1,184 @@
+// One attempt at a kitchen. All of the game's rules meet here, and no other file can change a Shift
+// except by calling these methods.
+import ./boiler { Ears, Jets, Pressure, calm, full }
+import ./flight { Body, Crash, Facing }
+import ./geometry { Point }
+import ./kitchen { Kitchen, Mistake }
+
+pub type Stance = standing | flying | crashed(Crash) | boiled_over | served
+
+// What happened in a tick, for the page to show and sound.
+pub type Event = nothing | bumped | landed | repaired(Mistake) | crashed | boiled_over | served
+
+// A place to go back to. It doesn't record the mistakes, so going back can't undo a repair.
+pub data Landing { spot: Point, facing: Facing, pressure: Pressure }
+
+pub type Shift {
+  pub readonly kitchen: Kitchen,
+  pub readonly unfixed: List<Mistake>,
+  pub readonly body: Body,
+  pub readonly stance: Stance = :standing,
+  pub readonly pressure: Pressure = 0,
+  pub readonly jets: Jets = Jets {},
+  pub readonly last_landing: Landing,
+  pub readonly last_repair: Landing,
+  pub readonly ticks: Int = 0,
+  pub readonly retries: Int = 0,
+}
+  // Dinner is only ever served by a calm chef who has saved every dish.
+  claim if @stance == :served { @unfixed.is_empty() and @pressure <= calm }
+
+// He starts with an empty boiler, so all the steam that he ever has comes from mistakes.
+pub fn Shift.new(kitchen: Kitchen) -> Shift {
+  claim result.pressure == 0 and result.last_landing.pressure == 0
+  claim result.unfixed == kitchen.mistakes and result.stance == :standing
+
+  start = Landing { spot: kitchen.start, facing: :right, pressure: 0 }
+  Shift {
+    kitchen,
+    unfixed: kitchen.mistakes,
+    body: Body.standing_at(start.spot, start.facing),
+    last_landing: start,
+    last_repair: start,
+  }
+}
+
+pub fn Shift.is_running(self) -> Bool { @stance is :standing | :flying }
+
+pub fn Shift.in_sight(self) -> List<Mistake> {
+  gaze = @body.gaze()
+  @unfixed.filter(mistake => gaze.sees(mistake, @kitchen.blocks))
+}
+
+pub fn Shift.anger(self) -> Int { @body.gaze().anger(@unfixed, @kitchen.blocks) }
+
+pub fn Shift.tick(edit self, ears: Ears) -> Event {
+  claim if not old @is_running() { identical(self, old self) }
+
+  // His pressure falls by what his ears let out, and rises by what he sees, and that's all.
+  claim if old @is_running() {
+    @jets == boiler.release(old @pressure, ears)
+      and @pressure == min(full, old @pressure - @jets.total() + @anger())
+  }
+
+  claim if @pressure > old @pressure {
+    @unfixed.any(mistake => @body.gaze().sees(mistake, @kitchen.blocks))
+  }
+
+  // A repair takes away just the dish that he landed beside, and nothing else changes the list.
+  claim match result {
+    :repaired(mistake) => is_without(@unfixed, old @unfixed, mistake)
+      and mistake.mat().has(@last_landing.spot)
+      and @stance == :standing
+    else => @unfixed == old @unfixed
+  }
+
+  // Every landing is remembered as it was, and one that's beside a mistake is always a repair.
+  claim if old @stance == :flying and @stance == :standing {
+    identical(@body, Body.standing_at(@last_landing.spot, @last_landing.facing))
+      and @last_landing.pressure == old @pressure - @jets.total()
+      and (result is :repaired(_)) == (old @unfixed).any(it => it.mat().has(@last_landing.spot))
+  }
+
+  // With an empty boiler he stays on the ground, or else he just falls.
+  claim if old @pressure == 0 and old @stance == :standing { @stance == :standing }
+  claim if old @pressure == 0 and old @stance == :flying {
+    identical(@body, (old @body).coast(@kitchen.blocks).body)
+  }
+
+  // A flight that ends badly never replaces the landing that he can go back to.
+  claim if result is not :landed | :repaired(_) { @last_landing == old @last_landing }
+  claim identical(@kitchen, old @kitchen)
+
+  if not @is_running() { return :nothing }
+  @ticks += 1
+  @jets = boiler.release(@pressure, ears)
+  @pressure -= @jets.total()
+  if flight.lifts_off(@jets) { @stance = :flying }
+
+  var event = Event.nothing
+  if @stance == :flying { event = @fly() } else { @body = @body.turned_by(ears) }
+  @pressure = min(full, @pressure + @anger())
+  event
+}
+
+// Whether `after` is `before` with exactly one item taken out, which was `removed`.
+spec fn is_without(after: [Mistake], before: [Mistake], removed: Mistake) -> Bool {
+  any i in 0..before.size {
+    before[i] == removed and after == before[..i] + before[i + 1..]
+  }
+}
+
+fn Shift.fly(edit self) -> Event {
+  motion = @body.pushed_by(@jets).coast(@kitchen.blocks)
+  @body = motion.body
+  match motion.contact {
+    :clear => :nothing
+    :bump => :bumped
+    :landing(spot) => @land(spot)
+    :crash(fault) => {
+      @stance = :crashed(fault)
+      :crashed
+    }
+  }
+}
+
+fn Shift.land(edit self, spot: Point) -> Event {
+  spec has_arrived = (old @unfixed).is_empty() and (old @kitchen).dining_room.has(spot)
+  claim (result is :repaired(_)) == old @unfixed.any(mistake => mistake.mat().has(spot))
+  claim (@stance == :served) == (has_arrived and @pressure <= calm)
+  claim if not has_arrived {
+    @last_landing == Landing { spot, facing: @body.facing, pressure: @pressure }
+  }
+
+  if @unfixed.is_empty() and @kitchen.dining_room.has(spot) { return @greet_guests() }
+  @stance = :standing
+  @last_landing = Landing { spot, facing: @body.facing, pressure: @pressure }
+  index = @unfixed.find_where(mistake => mistake.mat().has(spot)) else return :landed
+  @last_repair = @last_landing
+  :repaired(@unfixed.remove(index))
+}
+
+fn Shift.greet_guests(edit self) -> Event {
+  proved require @unfixed.is_empty()
+
+  is_calm = @pressure <= calm
+  @stance = if is_calm { :served } else { :boiled_over }
+  if is_calm { :served } else { :boiled_over }
+}
+
+// This works whatever has happened, and however often it has been used.
+pub fn Shift.retry_landing(edit self) {
+  claim @is_back_at(old @last_landing) and @unfixed == old @unfixed
+
+  @stance = :standing
+  @body = Body.standing_at(@last_landing.spot, @last_landing.facing)
+  @pressure = @last_landing.pressure
+  @jets = Jets {}
+  @retries += 1
+}
+
+// A gentle landing can still leave him stuck, so he may also go back to where he last saved a dish.
+pub fn Shift.return_to_repair(edit self) {
+  claim @is_back_at(old @last_repair) and @unfixed == old @unfixed
+
+  @last_landing = @last_repair
+  @retry_landing()
+}
+
+spec fn Shift.is_back_at(self, landing: Landing) -> Bool {
+  @stance == :standing
+    and identical(@body, Body.standing_at(landing.spot, landing.facing))
+    and @pressure == landing.pressure
+    and @last_landing == landing
+}
+
+// Less steam than this is only enough for a hop on the spot.
+const useless_pressure = 3 * boiler.units_per_psi
+
+// Whether he's out of steam with nothing to see, whichever way he turns.
+pub fn Shift.is_stranded(self) -> Bool {
+  @stance == :standing and @pressure < useless_pressure and Facing.all.all(facing => {
+    Body { ..@body, facing }.gaze().anger(@unfixed, @kitchen.blocks) == 0
+  })
+}
