@@ -6,7 +6,7 @@ pub const full = 100 * units_per_psi
 pub const calm = 25 * units_per_psi
 
 // The most steam that one ear lets out in a tick.
-pub const ear_flow = 12
+pub const ear_flow = 8
 
 pub type Pressure = Int where 0 <= it <= full
 pub type Flow = Int where 0 <= it <= ear_flow

@@ -1,6 +1,6 @@
 import ./kitchen { Material }
 
-const both = Jets { left: 12, right: 12 }
+const both = Jets { left: 8, right: 8 }
 
 fn block(material: Material, left: Int, right: Int, bottom: Int, top: Int) -> Block {
   Block { material, rect: Rect { left, right, bottom, top } }
@@ -22,15 +22,15 @@ fn fly(start: Body, jets: Jets, ticks: Int, blocks: [Block]) -> Motion {
 test "both ears lift him straight up, and one alone can't lift him off" {
   body = fly(Body { x: 0.0, y: 36.0 }, both, 120, ground).body
   expect body.y > 150.0 and body.x == 0.0 and body.lean == 0.0
-  expect lifts_off(both) and not lifts_off(Jets { left: 12 })
+  expect lifts_off(both) and not lifts_off(Jets { left: 8 })
 }
 
 test "one ear spins him away from itself, and he looks where he's going" {
-  rightward = fly(Body { x: 0.0, y: 900.0, facing: :left }, Jets { left: 12 }, 80, []).body
+  rightward = fly(Body { x: 0.0, y: 900.0, facing: :left }, Jets { left: 8 }, 80, []).body
   expect rightward.lean > 0.5 and rightward.x > 10.0 and rightward.facing == :right
   expect rightward.gaze().direction.x > 0 and rightward.gaze().direction.y < 0
 
-  leftward = fly(Body { x: 0.0, y: 900.0 }, Jets { right: 12 }, 80, []).body
+  leftward = fly(Body { x: 0.0, y: 900.0 }, Jets { right: 8 }, 80, []).body
   expect leftward.lean < -0.5 and leftward.x < -10.0 and leftward.facing == :left
   expect leftward.gaze().direction.x < 0 and leftward.gaze().direction.y < 0
 }

@@ -14,9 +14,9 @@ pub data Block { material: Material, rect: Rect }
 
 // `anger` is the pressure that the sight of such a mistake adds in each tick.
 pub table Severity | rank: Int | anger: Int | label: Str {
-  slip             | 1         | 9          | "Slip"
-  blunder          | 2         | 14         | "Blunder"
-  disaster         | 3         | 22         | "Disaster"
+  slip             | 1         | 10         | "Slip"
+  blunder          | 2         | 18         | "Blunder"
+  disaster         | 3         | 30         | "Disaster"
 }
 
 // Every mistake adds pressure, and a worse one adds more.

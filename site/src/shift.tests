@@ -33,10 +33,10 @@ fn Shift.hop(edit self, ticks: Int = 20) -> Event {
 test "staring fills the boiler up to its limit, and looking away stops that" {
   var shift = open_floor([mistake_at(:cake, 500)])
   shift.hold(Ears {}, 100)
-  expect shift.pressure == 1400
+  expect shift.pressure == 1800
   shift.hold(Ears { right: true }, 1)
   shift.hold(Ears {}, 100)
-  expect shift.pressure == 1388 and shift.in_sight().is_empty()
+  expect shift.pressure == 1792 and shift.in_sight().is_empty()
   shift.hold(Ears { left: true }, 1)
   shift.hold(Ears {}, 2000)
   expect shift.pressure == full
@@ -48,7 +48,7 @@ test "an empty boiler doesn't lift him, but he can still turn round to find a mi
   expect shift.stance == :standing and shift.body.feet() == Point { x: 100, y: 0 }
   expect not shift.is_stranded()
   shift.hold(Ears { right: true }, 1)
-  expect shift.pressure == 14
+  expect shift.pressure == 18
 }
 
 test "a landing between two mistakes fixes only one, and the next fixes the other" {
@@ -56,7 +56,7 @@ test "a landing between two mistakes fixes only one, and the next fixes the othe
   var shift = open_floor([cake, sauce])
   shift.hold(Ears {}, 100)
   expect shift.hop() == :repaired(cake) and shift.unfixed == [sauce]
-  expect shift.anger() == 22
+  expect shift.anger() == 30
   expect shift.hop() == :repaired(sauce) and shift.anger() == 0
   expect shift.hop() == :landed
 }
@@ -103,7 +103,7 @@ test "he boils over if he arrives angry, and is served once he has let off steam
   _ = shift.hop()
   expect shift.hop() == :boiled_over
   shift.retry_landing()
-  while shift.pressure > calm + 480 { shift.hold(Ears { left: true }, 1) }
+  while shift.pressure > calm + 320 { shift.hold(Ears { left: true }, 1) }
   expect shift.hop() == :served
 }
 

@@ -33,6 +33,6 @@ test "the mistakes in sight add up, and those that are hidden or behind him add 
     mistake_at(:cake, 300, 100),
     mistake_at(:roast, 20, 100),
   ]
-  expect rightward.anger(mistakes, screen_of(:brick)) == 9 + 22
+  expect rightward.anger(mistakes, screen_of(:brick)) == 10 + 30
   expect rightward.anger([], []) == 0
 }
