@@ -1,5 +1,5 @@
 import test_tabs { css, wait }
-import ./helpers { Pose, chef_pose, hold, start_flying }
+import ./helpers { Pose, chef_pose, fly, hold, start_flying, to_the_cake }
 
 with test_tabs
 
@@ -42,4 +42,13 @@ test "an ear stays open until both of its keys are let go" {
   tab.key_up("left")
   wait(100ms)
   expect tab.count(css(".chef .jet")) == 0
+}
+
+test "landing on the cake's mat saves the cake, and leaves the sauce burning" {
+  tab = start_flying()
+  expect tab.count(css(".station.ruined")) == 2
+  expect tab.attribute(css("[data-dish=cake] .mat-bed"), "x") == "470"
+  expect tab.attribute(css("[data-dish=cake] .mat-bed"), "width") == "160"
+  fly(tab, to_the_cake)
+  expect tab.attribute(css(".station.ruined"), "data-dish") == "sauce"
 }

@@ -10,6 +10,7 @@ pub var shift = Shift(@level.kitchen())
 pub var camera = Camera.following(@shift.body, @shift.kitchen)
 
 pub live layout = @level.kitchen()
+pub live unfixed = @shift.unfixed
 
 task play {
   var last_frame = await Window.next_frame()

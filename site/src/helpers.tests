@@ -1,5 +1,9 @@
 // Steps and questions that the page tests share.
 import test_tabs { BrowserTab, css, open_tab, wait }
+import ./boiler { Ears }
+import ./levels { Level }
+import ./pilot { Pilot, Step }
+import ./shift { Shift }
 
 // Opens the first kitchen, with the clock running.
 pub fn start_flying() -> BrowserTab { open_tab("/") }
@@ -19,3 +23,34 @@ pub fn chef_pose(tab: BrowserTab) -> Pose {
   [x, y, lean] = words.split(' ').list().filter_map(it => it.to_float()) else panic("{transform}")
   Pose { x, y: -y, lean }
 }
+
+// Plays these steps from the start of a kitchen, on the page's own keys. The autopilot watches a
+// copy of the shift, so the page has to keep in step with the rules for the flight to work.
+pub fn fly(tab: BrowserTab, steps: List<Step>, level: Level = :bistro) {
+  var shift = Shift(level.kitchen()), pilot = Pilot(steps), held = Ears {}
+  while shift.is_running() and not pilot.is_finished() {
+    ears = pilot.choose_ears(shift)
+    set_key(tab, "left", held.left, ears.left)
+    set_key(tab, "right", held.right, ears.right)
+    held = ears
+
+    // The keys are held for 50 ms at a time, which is six ticks.
+    _ = shift.tick(ears)
+    for _ in 1..6 {
+      _ = pilot.choose_ears(shift)
+      _ = shift.tick(ears)
+    }
+
+    wait(50ms)
+  }
+
+  set_key(tab, "left", held.left, false)
+  set_key(tab, "right", held.right, false)
+}
+
+fn set_key(tab: BrowserTab, key: Str, was_down: Bool, is_down: Bool) {
+  if is_down and not was_down { tab.key_down(key) }
+  if was_down and not is_down { tab.key_up(key) }
+}
+
+pub const to_the_cake: List<Step> = [:glare(:right), :pass(330, 190), :land(540, 70)]

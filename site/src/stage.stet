@@ -3,6 +3,7 @@ import ./blocks { BlockPatterns, BlockPicture }
 import ./chef { Chef }
 import ./game
 import ./kitchen
+import ./station { Station }
 
 pub view Stage() {
   <div class="stage">
@@ -14,13 +15,16 @@ pub view Stage() {
         height={game.layout.height}
         fill="#f6e7c8"
       />
+      for i, block in game.layout.blocks key i { <BlockPicture block={block}/> }
+      for mistake in game.layout.mistakes {
+        <Station mistake={mistake} is_ruined={game.unfixed.has(mistake)}/>
+      }
       <Chef
         body={game.shift.body}
         stance={game.shift.stance}
         pressure={game.shift.pressure}
         jets={game.shift.jets}
       />
-      for i, block in game.layout.blocks key i { <BlockPicture block={block}/> }
     </svg>
   </div>
 }
