@@ -1,5 +1,6 @@
 import test_tabs { css, wait }
 import ./helpers { Pose, chef_pose, fly, hold, start_flying, to_the_cake }
+import ./routes
 
 with test_tabs
 
@@ -51,4 +52,11 @@ test "landing on the cake's mat saves the cake, and leaves the sauce burning" {
   expect tab.attribute(css("[data-dish=cake] .mat-bed"), "width") == "160"
   fly(tab, to_the_cake)
   expect tab.attribute(css(".station.ruined"), "data-dish") == "sauce"
+}
+
+test "the guests are delighted when he arrives calm with every dish saved" {
+  tab = start_flying()
+  expect tab.count(css(".dining-room.waiting")) == 1
+  fly(tab, routes.route(:bistro))
+  expect tab.count(css(".dining-room.delighted")) == 1
 }

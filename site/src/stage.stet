@@ -1,21 +1,20 @@
 // The picture of the kitchen, from back to front.
 import ./blocks { BlockPatterns, BlockPicture }
 import ./chef { Chef }
+import ./dining_room { Carpet, DiningRoom }
 import ./game
-import ./kitchen
+import ./scenery { BackWall, City }
 import ./station { Station }
 
 pub view Stage() {
   <div class="stage">
     <svg viewBox={game.camera.view_box()} role="img" aria-label={game.level.title}>
       <defs><BlockPatterns/></defs>
-      <rect
-        y={-game.layout.height}
-        width={kitchen.width}
-        height={game.layout.height}
-        fill="#f6e7c8"
-      />
+      <City camera_y={game.camera.y}/>
+      <BackWall level={game.level}/>
+      <DiningRoom layout={game.layout} mood={dining_room.mood_for(game.shift.stance)}/>
       for i, block in game.layout.blocks key i { <BlockPicture block={block}/> }
+      <Carpet layout={game.layout}/>
       for mistake in game.layout.mistakes {
         <Station mistake={mistake} is_ruined={game.unfixed.has(mistake)}/>
       }
