@@ -1,4 +1,5 @@
 import ./controls
+import ./hud { Hud }
 import ./stage { Stage }
 
 fn hear_key(event: KeyEvent) {
@@ -12,5 +13,6 @@ fn hear_key(event: KeyEvent) {
 view Page() {
   <main class="light" on.keydown={hear_key(event)} on.keyup={controls.release_key(event.code)}>
     <Stage/>
+    <Hud/>
   </main>
 }

@@ -11,6 +11,8 @@ pub var camera = Camera.following(@shift.body, @shift.kitchen)
 
 pub live layout = @level.kitchen()
 pub live unfixed = @shift.unfixed
+pub live gaze = @shift.body.gaze()
+pub live in_sight = @shift.in_sight()
 
 task play {
   var last_frame = await Window.next_frame()

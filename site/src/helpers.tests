@@ -54,3 +54,7 @@ fn set_key(tab: BrowserTab, key: Str, was_down: Bool, is_down: Bool) {
 }
 
 pub const to_the_cake: List<Step> = [:glare(:right), :pass(330, 190), :land(540, 70)]
+
+pub fn psi_shown(tab: BrowserTab) -> Int {
+  tab.texts(css(".reading")).join("").to_int() else panic("the gauge has no number")
+}

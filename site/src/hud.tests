@@ -1,0 +1,35 @@
+import test_tabs { css, wait }
+import ./helpers { fly, hold, psi_shown, start_flying, to_the_cake }
+
+with test_tabs
+
+test "the gauge rises at the rate that's written over the cake, and stops at 100" {
+  tab = start_flying()
+  expect psi_shown(tab) == 0 and tab.texts(css(".temper")) == ["CALM"]
+  expect tab.texts(css(".glare")) == ["+18 psi/s"]
+  wait(2s)
+  expect psi_shown(tab) == 36 and tab.texts(css(".temper")) == ["ANGRY"]
+  wait(5s)
+  expect psi_shown(tab) == 100
+  expect tab.attribute(css(".needle"), "transform") == "rotate(135.0)"
+}
+
+test "the glare runs from the cake to his eye, and goes when he turns his back" {
+  tab = start_flying()
+  ends = ["x1", "y1", "x2", "y2"].map(name => tab.attribute(css(".glare line"), name) else "")
+  expect ends == ["550", "-94", "140", "-36"]
+  wait(2s)
+  hold(tab, ["right"], 50ms)
+  wait(3s)
+  expect tab.count(css(".glare")) == 0 and psi_shown(tab) == 36
+}
+
+test "a dish that's saved gives no more steam" {
+  tab = start_flying()
+  fly(tab, to_the_cake)
+  hold(tab, ["left"], 2s)
+  hold(tab, ["right"], 2s)
+  after_venting = psi_shown(tab)
+  wait(2s)
+  expect after_venting < 70 and psi_shown(tab) == after_venting
+}
