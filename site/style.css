@@ -30,3 +30,19 @@ main {
 
 /* Everything that he can touch has this outline, and the decorations don't. */
 .inked { stroke: var(--ink); stroke-width: 2.5; stroke-linejoin: round; stroke-linecap: round }
+
+.paper {
+  display: grid;
+  gap: 12px;
+  padding: 20px;
+  border: 2px solid var(--ink);
+  border-radius: 14px;
+  background: var(--paper);
+  box-shadow: 0 6px 20px #0007;
+}
+
+.paper > * { margin: 0 }
+h2 { font: italic 700 1.9rem / 1.1 var(--font-heading); color: var(--tomato) }
+button { border: 2px solid var(--ink); font-weight: 600; min-height: 42px }
+button:not(.primary) { background: var(--paper); color: var(--ink) }
+button:not(.primary):hover { background: #ffe9b8 }

@@ -6,6 +6,13 @@ import ./shift { Stance }
 pub view Chef(body: Body, stance: Stance, pressure: Pressure, jets: Jets) {
   live place = "translate({body.x.to_fixed(1)} {(-body.y).to_fixed(1)})"
 
+  if body.speed_y < 0.0 and body.landing_fault() is not none {
+    <path
+      class="crash-warning"
+      transform={@place}
+      d="M -14 52 l 14 10 l 14 -10 M -14 66 l 14 10 l 14 -10"
+    />
+  }
   <g
     class="chef inked"
     data-facing={body.facing.name}

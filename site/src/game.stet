@@ -13,6 +13,11 @@ pub live layout = @level.kitchen()
 pub live unfixed = @shift.unfixed
 pub live gaze = @shift.body.gaze()
 pub live in_sight = @shift.in_sight()
+pub live is_stranded = @shift.is_stranded()
+
+pub fn retry_landing() { @shift.retry_landing() }
+pub fn return_to_repair() { @shift.return_to_repair() }
+pub fn start_over() { @shift = Shift(@layout) }
 
 task play {
   var last_frame = await Window.next_frame()

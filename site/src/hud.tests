@@ -33,3 +33,14 @@ test "a dish that's saved gives no more steam" {
   wait(2s)
   expect after_venting < 70 and psi_shown(tab) == after_venting
 }
+
+test "the advice follows what he's doing, and the clock and the count keep up" {
+  tab = start_flying()
+  expect tab.texts(css(".advice")) == ["Fallen cake! Let him glare, and the pressure builds."]
+  hold(tab, ["right"], 100ms)
+  expect tab.is_visible("There's a mistake behind him. Tap an ear to turn him round.")
+  hold(tab, ["left"], 100ms)
+  wait(6750ms)
+  expect tab.is_visible("Full boiler! Hold both ears open to lift off.")
+  expect tab.texts(css("dd")) == ["0 of 2", "0:07.0"]
+}

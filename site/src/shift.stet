@@ -176,9 +176,11 @@ spec fn Shift.is_back_at(self, landing: Landing) -> Bool {
 // Less steam than this is only enough for a hop on the spot.
 const useless_pressure = 3 * boiler.units_per_psi
 
-// Whether he's out of steam with nothing to see, whichever way he turns.
 pub fn Shift.is_stranded(self) -> Bool {
-  @stance == :standing and @pressure < useless_pressure and Facing.all.all(facing => {
-    Body { ..@body, facing }.gaze().anger(@unfixed, @kitchen.blocks) == 0
-  })
+  @stance == :standing and @pressure < useless_pressure and not @could_refuel()
+}
+
+// Whether there's a mistake to see from where he is, if he turns the right way.
+pub fn Shift.could_refuel(self) -> Bool {
+  Facing.all.any(facing => Body { ..@body, facing }.gaze().anger(@unfixed, @kitchen.blocks) > 0)
 }

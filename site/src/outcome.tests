@@ -1,0 +1,69 @@
+import test_tabs { BrowserTab, css, wait }
+import ./helpers { chef_pose, fly, hold, psi_shown, start_flying, to_the_cake }
+
+with test_tabs
+
+fn title(tab: BrowserTab) -> Text { tab.texts(css(".outcome h2")).join("") }
+
+// From the cake's mat, this hits the dining room's floor from below and falls all the way back.
+fn crash(tab: BrowserTab) {
+  hold(tab, ["left", "right"], 2500ms)
+  wait(1700ms)
+  expect tab.count(css(".crash-warning")) == 1
+  wait(2s)
+}
+
+test "after a crash, a retry puts him back on his last landing with the cake still saved" {
+  tab = start_flying()
+  fly(tab, to_the_cake)
+  (pose, psi) = (chef_pose(tab), psi_shown(tab))
+  crash(tab)
+  expect title(tab) == "Flat as a crêpe" and not tab.is_visible("Back to last repair")
+  tab.press("enter")
+  expect title(tab) == "" and tab.count(css(".crash-warning")) == 0
+  expect chef_pose(tab) == pose and psi_shown(tab) == psi
+  expect tab.texts(css(".saved")) == ["1 of 2"]
+}
+
+test "R retries in mid-air, and again and again" {
+  tab = start_flying()
+  fly(tab, to_the_cake)
+  pose = chef_pose(tab)
+  for key in ["r", "shift+r", "r"] {
+    hold(tab, ["left", "right"], 700ms)
+    expect chef_pose(tab) != pose
+    tab.press(key)
+    expect chef_pose(tab) == pose
+  }
+}
+
+test "starting over brings every mistake back, and empties the boiler" {
+  tab = start_flying()
+  fly(tab, to_the_cake)
+  crash(tab)
+  tab.click("Start over")
+  expect tab.count(css(".station.ruined")) == 2 and chef_pose(tab).x == 140.0
+}
+
+test "a chef who is stranded by a gentle landing can go back to his last repair" {
+  tab = start_flying()
+  fly(tab, to_the_cake + [:pass(330, 190), :land(200, 0), :cool_to(0)])
+  expect title(tab) == "Out of steam"
+  tab.click("Back to last repair")
+  expect title(tab) == "" and chef_pose(tab).y == 106.0 and psi_shown(tab) > 90
+}
+
+test "arriving angry shocks the guests, and that landing can be retried too" {
+  tab = start_flying()
+  fly(tab, to_the_cake + [:pass(450, 470), :land(150, 360), :pass(270, 790), :land(500, 680)])
+  expect title(tab) == "The chef boils over!" and tab.count(css(".dining-room.shocked")) == 1
+  expect psi_shown(tab) > 25 and tab.has_text(css(".outcome"), "at {psi_shown(tab)} psi")
+  tab.click("Retry last landing")
+  expect chef_pose(tab).y == 396.0 and tab.texts(css(".saved")) == ["2 of 2"]
+}
+
+test "the dining room turns him away while a dish is ruined" {
+  tab = start_flying()
+  fly(tab, to_the_cake + [:pass(450, 470), :pass(270, 600), :pass(270, 790), :land(500, 680)])
+  expect title(tab) == "" and tab.is_visible("The guests are still waiting for 1 dish.")
+}
