@@ -10,6 +10,7 @@
   --basil: #26734d;
   --butter: #ffc94d;
   --night: #1b1b3a;
+  --font-size: 1rem;
   --font-heading: "Iowan Old Style", "Palatino Linotype", Palatino, Georgia, serif;
 }
 
@@ -25,7 +26,8 @@ main {
 }
 
 /* The picture spills out of this box to fill the window. The box says where the tower goes. */
-.stage { position: absolute; inset: 0 }
+.stage { position: absolute; inset: 0 210px; transition: inset 400ms }
+.planning .stage { inset: 0 max(460px, 50vw - 120px) 0 max(0px, 50vw - 600px) }
 .stage > svg { display: block; width: 100%; height: 100%; overflow: visible }
 
 /* Everything that he can touch has this outline, and the decorations don't. */
@@ -43,6 +45,12 @@ main {
 
 .paper > * { margin: 0 }
 h2 { font: italic 700 1.9rem / 1.1 var(--font-heading); color: var(--tomato) }
-button { border: 2px solid var(--ink); font-weight: 600; min-height: 42px }
-button:not(.primary) { background: var(--paper); color: var(--ink) }
-button:not(.primary):hover { background: #ffe9b8 }
+.row > button { border: 2px solid var(--ink); font-weight: 600; min-height: 42px }
+.row > button:not(.primary) { background: var(--paper); color: var(--ink) }
+.row > button:not(.primary):hover { background: #ffe9b8 }
+
+/* The color of a dish's number, on its ticket and on the maps. */
+.slip { --tone: #ffe27a }
+.blunder { --tone: #ffab57 }
+.disaster { --tone: #ff7566 }
+.done { --tone: #8fdca9 }

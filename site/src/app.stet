@@ -2,22 +2,38 @@ import ./controls
 import ./game
 import ./hud { Hud }
 import ./outcome { Outcome }
+import ./planner { Planner }
 import ./stage { Stage }
 
 fn hear_key(event: KeyEvent) {
   if event.ctrl or event.meta or event.alt { return }
   if controls.is_ear_key(event.code) {
-    event.prevent_default()
+    // A key that's pressed during a pause counts, so he can resume with his ears already open.
     controls.press_key(event.code)
-  } else if event.key.lower_ascii() == "r" and not event.repeat {
-    game.retry_landing()
+    if game.screen == :flying { event.prevent_default() }
+  } else if not event.repeat {
+    match (game.screen, event.key.lower_ascii()) {
+      (:flying, "r") => game.retry_landing()
+      (:flying, "p" | "escape") => game.pause()
+      (:planning, "p") => game.fly()
+      else => return
+    }
   }
 }
 
 view Page() {
-  <main class="light" on.keydown={hear_key(event)} on.keyup={controls.release_key(event.code)}>
+  <main
+    class="light {game.screen.name}"
+    on.keydown={hear_key(event)}
+    on.keyup={controls.release_key(event.code)}
+  >
     <Stage/>
-    <Hud/>
-    <Outcome/>
+    match game.screen {
+      :planning => <Planner/>
+      :flying => {
+        <Hud/>
+        <Outcome/>
+      }
+    }
   </main>
 }

@@ -15,6 +15,13 @@ pub fn Camera.following(body: Body, layout: Kitchen) -> Camera {
   Camera { y: (body.y + 70.0 + 0.35 * body.speed_y).clamp(lowest, highest), span: flying_span }
 }
 
+pub fn Camera.showing_all_of(layout: Kitchen) -> Camera {
+  Camera { y: F64(layout.height) / 2.0 + 85.0, span: F64(layout.height) + 380.0 }
+}
+
+// How much to enlarge a label, so that it stays readable as the camera draws back.
+pub fn Camera.label_scale(self) -> F64 { (@span / flying_span).round_to(2) }
+
 pub fn Camera.eased_toward(self, target: Camera, seconds: F64) -> Camera {
   share = 1.0 - (-5.0 * seconds).exp()
   Camera { y: @y + (target.y - @y) * share, span: @span + (target.span - @span) * share }

@@ -19,7 +19,7 @@ pub fn release_key(code: Str) { @held_keys.swap_remove(code) }
 // A key that's let go in another window is never reported.
 task release_on_blur {
   loop {
-    await Window.wait_for(["blur"])
+    await Window.wait_for(["blur", "visibilitychange"])
     @held_keys = Set<Text>()
   }
 }

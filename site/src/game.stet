@@ -1,13 +1,23 @@
 // The game in progress, and the loop that runs it.
+import extra/sortable
 import ./camera { Camera }
 import ./controls
 import ./flight { ticks_per_second }
+import ./kitchen { Dish, Mistake }
 import ./levels { Level }
 import ./shift { Shift }
 
+// The shift stands still while the player is planning, so that's also the pause screen.
+pub type Screen = planning | flying
+
+pub var screen = Screen.planning
 pub var level = Level.bistro
 pub var shift = Shift(@level.kitchen())
-pub var camera = Camera.following(@shift.body, @shift.kitchen)
+pub var camera = Camera.showing_all_of(@shift.kitchen)
+pub var plan: List<Mistake> = @shift.unfixed
+
+// The dish whose ticket is under the pointer.
+pub var spotlight: Dish? = none
 
 pub live layout = @level.kitchen()
 pub live unfixed = @shift.unfixed
@@ -15,27 +25,69 @@ pub live gaze = @shift.body.gaze()
 pub live in_sight = @shift.in_sight()
 pub live is_stranded = @shift.is_stranded()
 
+pub fn fly() {
+  @screen = :flying
+  @spotlight = none
+}
+
+pub fn pause() { @screen = :planning }
 pub fn retry_landing() { @shift.retry_landing() }
 pub fn return_to_repair() { @shift.return_to_repair() }
-pub fn start_over() { @shift = Shift(@layout) }
+
+// The plan is kept, since the player may only want to fly it better.
+pub fn start_over() {
+  @shift = Shift(@layout)
+  @screen = :planning
+}
+
+pub fn reorder_plan(move: sortable.Move<Dish>) { move.apply(edit @plan, mistake => mistake.dish) }
+pub fn spotlight_on(dish: Dish?) { @spotlight = dish }
+
+pub fn label_in_plan(mistake: Mistake) -> Text {
+  if @unfixed.has(mistake) and @plan.find(mistake) is some(index) { "{index + 1}" } else { "✓" }
+}
+
+task pause_when_away {
+  run while @screen == :flying and @shift.is_running()
+
+  await Window.wait_for(["blur", "visibilitychange"])
+  pause()
+}
 
 task play {
+  run while @screen == :flying
+
   var last_frame = await Window.next_frame()
 
   // The rules run in ticks of a fixed length, so that he flies the same on every screen.
   var ticks_due = 0.0
   loop {
     now = await Window.next_frame()
-
-    // A hidden tab gets no frames, so a long gap counts as a short one.
-    seconds = min(now - last_frame, 100.0) / 1000.0
+    ticks_due += seconds_between(last_frame, now) * F64(ticks_per_second)
     last_frame = now
-    ticks_due += seconds * F64(ticks_per_second)
     while ticks_due >= 0.5 {
       _ = @shift.tick(controls.ears)
       ticks_due -= 1.0
     }
-
-    @camera = @camera.eased_toward(Camera.following(@shift.body, @layout), seconds)
   }
+}
+
+task move_camera {
+  var last_frame = await Window.next_frame()
+  loop {
+    now = await Window.next_frame()
+    target = if @screen == :planning {
+      Camera.showing_all_of(@layout)
+    } else {
+      Camera.following(@shift.body, @layout)
+    }
+
+    @camera = @camera.eased_toward(target, seconds_between(last_frame, now))
+    last_frame = now
+  }
+}
+
+// When the browser stalls, the game slows down, so that he doesn't crash unseen.
+fn seconds_between(earlier_frame: F64, later_frame: F64) -> F64 {
+  min(later_frame - earlier_frame, 100.0) / 1000.0
 }

@@ -6,7 +6,11 @@ import ./pilot { Pilot, Step }
 import ./shift { Shift }
 
 // Opens the first kitchen, with the clock running.
-pub fn start_flying() -> BrowserTab { open_tab("/") }
+pub fn start_flying() -> BrowserTab {
+  tab = open_tab("/")
+  tab.click("Take off")
+  tab
+}
 
 pub fn hold(tab: BrowserTab, keys: [Str], time: Duration) {
   for key in keys { tab.key_down(key) }

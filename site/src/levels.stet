@@ -1,4 +1,5 @@
-// The five kitchens.
+// The five kitchens. Their mistakes are listed as the tickets come in, which is seldom the best
+// order.
 import ./geometry { Point, Rect }
 import ./kitchen { Block, Dish, Floor, Kitchen, Material, Mistake, width }
 
@@ -49,7 +50,7 @@ const brasserie = tower(
 const patisserie = tower(
   Point { x: 140, y: 0 },
   Floor { left: 0, right: 420, y: 1500 },
-  [mistake(:souffle, 700, 0), mistake(:cake, 715, 480), mistake(:sauce, 460, 960)],
+  [mistake(:sauce, 460, 960), mistake(:cake, 715, 480), mistake(:souffle, 700, 0)],
   [
     block(:glass, 360, 376, 0, 1180),
     shelf(0, 150, 480),
@@ -63,10 +64,10 @@ const cellar = tower(
   Point { x: 350, y: 960 },
   Floor { left: 380, right: width, y: 2040 },
   [
-    mistake(:sundae, 85, 0),
-    mistake(:soup, 470, 0),
-    mistake(:roast, 120, 600),
     mistake(:cake, 620, 960),
+    mistake(:roast, 120, 600),
+    mistake(:soup, 470, 0),
+    mistake(:sundae, 85, 0),
     mistake(:sauce, 670, 1480),
     mistake(:toast, 85, 1720),
   ],
@@ -88,8 +89,8 @@ const hotel = tower(
   Point { x: 100, y: 220 },
   Floor { left: 380, right: width, y: 2360 },
   [
-    mistake(:sundae, 350, 0),
     mistake(:roast, 600, 260),
+    mistake(:sundae, 350, 0),
     mistake(:toast, 85, 480),
     mistake(:soup, 130, 900),
     mistake(:cake, 660, 1220),

@@ -42,6 +42,8 @@ test "starting over brings every mistake back, and empties the boiler" {
   fly(tab, to_the_cake)
   crash(tab)
   tab.click("Start over")
+  tab.click("Take off")
+  expect psi_shown(tab) == 0
   expect tab.count(css(".station.ruined")) == 2 and chef_pose(tab).x == 140.0
 }
 

@@ -9,8 +9,8 @@ const storey_height = 440
 pub view City(camera_y: F64) {
   <g transform="translate(0 {(-0.8 * camera_y).to_fixed(1)})">
     <Stars/>
-    <circle fill="#fff3c4" cx="-190" cy="-130" r="46"/>
-    <circle fill="#fff3c4" cx="-190" cy="-130" r="70" opacity="0.08"/>
+    <circle fill="#fff3c4" cx="1180" cy="-260" r="46"/>
+    <circle fill="#fff3c4" cx="1180" cy="-260" r="70" opacity="0.08"/>
   </g>
   <g transform="translate(0 {(-0.35 * max(0.0, camera_y - 330.0)).to_fixed(1)})"><Rooftops/></g>
   <rect fill="#221a30" x="-6000" width="12000" height="3000"/>
@@ -23,7 +23,7 @@ view Stars() {
       fill="#fff"
       opacity="0.6"
       cx={i * 719 % 3700 - 1450}
-      cy={300 - i * 263 % 1700}
+      cy={300 - i * i * 263 % 1709}
       r={2 + i % 2}
     />
   }

@@ -4,6 +4,7 @@ import ./chef { Chef }
 import ./dining_room { Carpet, DiningRoom }
 import ./game
 import ./glare { Beam, Glare }
+import ./map { Pin, PlanLine, RefuelingSpots }
 import ./scenery { BackWall, City }
 import ./station { Station }
 
@@ -14,13 +15,25 @@ pub view Stage() {
       <City camera_y={game.camera.y}/>
       <BackWall level={game.level}/>
       <DiningRoom layout={game.layout} mood={dining_room.mood_for(game.shift.stance)}/>
-      <Beam gaze={game.gaze} blocks={game.layout.blocks} is_angry={not game.in_sight.is_empty()}/>
+      if game.screen == :planning {
+        <RefuelingSpots/>
+      } else {
+        <Beam gaze={game.gaze} blocks={game.layout.blocks} is_angry={not game.in_sight.is_empty()}/>
+      }
       for i, block in game.layout.blocks key i { <BlockPicture block={block}/> }
       <Carpet layout={game.layout}/>
       for mistake in game.layout.mistakes {
         <Station mistake={mistake} is_ruined={game.unfixed.has(mistake)}/>
       }
-      for mistake in game.in_sight { <Glare gaze={game.gaze} mistake={mistake}/> }
+      if game.screen == :planning {
+        scale = game.camera.label_scale()
+        <PlanLine scale={scale}/>
+        for mistake in game.plan {
+          <Pin mistake={mistake} scale={scale} height={75.0 + 15.0 * scale}/>
+        }
+      } else {
+        for mistake in game.in_sight { <Glare gaze={game.gaze} mistake={mistake}/> }
+      }
       <Chef
         body={game.shift.body}
         stance={game.shift.stance}

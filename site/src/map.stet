@@ -1,0 +1,79 @@
+// The plan as it's drawn on the tower, and the small map that's shown in flight.
+import ./beam
+import ./game
+import ./geometry { Point }
+import ./kitchen { Mistake }
+import ./sight { Gaze }
+
+// Sight is the same in both directions, so an upright chef can see a dish from wherever the dish
+// could see him, looking left or right.
+pub view RefuelingSpots() {
+  for mistake in game.unfixed {
+    eye = mistake.center()
+    if game.spotlight is some(dish) and dish != mistake.dish { continue }
+    <g class="refueling" data-dish={mistake.dish.name} transform="translate({eye.x} {-eye.y})">
+      for x in [-1, 1] {
+        gaze = Gaze { eye, direction: Point { x, y: 0 } }
+        <polygon points={beam.svg_points(beam.outline(gaze, game.layout.blocks))}/>
+      }
+    </g>
+  }
+}
+
+// A line from the chef, through the dishes that are left, to the dining room.
+pub view PlanLine(scale: F64) {
+  live room = game.layout.dining_room
+  live stops = [game.gaze.eye]
+    + game.plan.filter(it => game.unfixed.has(it)).map(it => it.center())
+    + [Point { x: (@room.left + @room.right) / 2, y: @room.y + 24 }]
+
+  <polyline
+    class="plan-line"
+    style.--scale="{scale}"
+    points={@stops.map(it => "{it.x},{-it.y}").join(" ")}
+  />
+}
+
+pub view Pin(mistake: Mistake, scale: F64, height: F64) {
+  <g
+    class="pin {mistake.dish.severity.name}"
+    class.done={not game.unfixed.has(mistake)}
+    data-dish={mistake.dish.name}
+    transform="translate({mistake.place.x} {-F64(mistake.place.y) - height}) scale({scale})"
+  >
+    <circle class="inked" r="15"/>
+    <text y="6.5">{game.label_in_plan(mistake)}</text>
+  </g>
+}
+
+pub view Minimap() {
+  live height = game.layout.height
+  live room = game.layout.dining_room
+
+  <svg
+    class="minimap"
+    viewBox="-20 {-@height - 20} {kitchen.width + 40} {@height + 40}"
+    role="img"
+    aria-label="Map of the kitchen"
+  >
+    <rect fill="#fff7e6" y={-@height} width={kitchen.width} height={@height}/>
+    <rect
+      fill="#eaa9a0"
+      x={@room.left}
+      y={-@height}
+      width={@room.right - @room.left}
+      height={@height - @room.y}
+    />
+    for i, block in game.layout.blocks key i {
+      <rect
+        class={block.material.name}
+        x={block.rect.left}
+        y={-block.rect.top}
+        width={block.rect.width()}
+        height={block.rect.height()}
+      />
+    }
+    for mistake in game.plan { <Pin mistake={mistake} scale={3.6} height={58.0}/> }
+    <circle class="you" cx={game.gaze.eye.x} cy={-game.gaze.eye.y} r="32"/>
+  </svg>
+}

@@ -1,0 +1,29 @@
+.planner {
+  position: absolute;
+  top: 50%;
+  right: max(24px, 50vw - 560px);
+  width: 420px;
+  max-height: calc(100% - 32px);
+  grid-template-rows: auto auto minmax(0, 1fr) auto;
+  translate: 0 -50%;
+}
+
+hgroup > * { margin: 0 }
+.tickets { display: grid; gap: 8px; overflow: hidden auto }
+.tickets small { color: #6b5a5e }
+.primary { flex: 1 }
+
+.ticket { display: flex; flex: 1; align-items: center; gap: 10px }
+.ticket svg { width: 42px; height: 32px; flex: none; overflow: visible }
+.name { flex: 1; font-weight: 600 }
+.rate { white-space: nowrap; color: #6b5a5e }
+
+.order {
+  flex: none;
+  width: 28px;
+  line-height: 24px;
+  border: 2px solid var(--ink);
+  border-radius: 50%;
+  background: var(--tone);
+  text-align: center;
+}

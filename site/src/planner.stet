@@ -1,0 +1,63 @@
+// The panel for choosing an order, before a flight or during a pause. The order is only a note to
+// the player, and the dishes may be saved in any other.
+import extra/sortable { Sortable }
+import ./clock
+import ./dishes { DishPicture }
+import ./game
+import ./kitchen { Mistake }
+
+pub view Planner() {
+  live has_begun = game.shift.ticks > 0
+
+  <section class="planner paper" aria-label="Plan">
+    <hgroup>
+      <p>"Kitchen {Int(game.level) + 1} · par {clock.show_seconds(game.level.par_seconds)}"</p>
+      <h2>{game.level.title}</h2>
+    </hgroup>
+    <p>{game.level.advice}</p>
+    <div class="tickets">
+      <Sortable
+        items={game.plan}
+        id={mistake => mistake.dish}
+        name={mistake => mistake.dish.ruined_name}
+        label="Order of repairs"
+        on.move={game.reorder_plan(value)}
+      >
+        view row(mistake) { <Ticket mistake={mistake}/> }
+      </Sortable>
+      <small>
+        "Drag the tickets to plan an order. The light shows where each mistake can be seen from, until it's fixed."
+      </small>
+    </div>
+    <div class="row">
+      <button class="primary" autofocus on.click={game.fly()}>
+        if @has_begun { "Resume" } else { "Take off" }
+      </button>
+      if @has_begun { <button on.click={game.start_over()}>"Start over"</button> }
+    </div>
+  </section>
+}
+
+view Ticket(mistake: Mistake) {
+  live dish = mistake.dish
+  live is_ruined = game.unfixed.has(mistake)
+
+  <div
+    class="ticket"
+    on.pointerenter={game.spotlight_on(@dish)}
+    on.pointerleave={game.spotlight_on(none)}
+  >
+    <b class="order {@dish.severity.name}" class.done={not @is_ruined}>
+      {game.label_in_plan(mistake)}
+    </b>
+    <svg viewBox="-56 -84 116 88" aria-hidden="true">
+      <DishPicture dish={@dish} is_ruined={@is_ruined}/>
+    </svg>
+    <span class="name">
+      if @is_ruined { {@dish.ruined_name} } else { {@dish.saved_name} }
+    </span>
+    <span class="rate">
+      if @is_ruined { "+{@dish.severity.anger} psi/s" } else { "Saved" }
+    </span>
+  </div>
+}

@@ -1,0 +1,63 @@
+import test_tabs { BrowserTab, css, open_tab, wait }
+import ./helpers { chef_pose, fly, hold, psi_shown, start_flying, to_the_cake }
+
+with test_tabs
+
+fn tickets(tab: BrowserTab) -> List<Text> { tab.texts(css(".ticket .name")) }
+fn plan_line(tab: BrowserTab) -> Text? { tab.attribute(css(".plan-line"), "points") }
+
+test "nothing happens until he takes off" {
+  tab = open_tab("/")
+  wait(2s)
+  tab.click("Take off")
+  expect psi_shown(tab) == 0 and tab.texts(css(".time")) == ["0:00.0"]
+}
+
+test "moving a ticket changes the line and the numbers on both maps" {
+  tab = open_tab("/")
+  expect tickets(tab) == ["Fallen cake", "Burning sauce"]
+  expect tab.texts(css(".ticket .rate")) == ["+18 psi/s", "+30 psi/s"]
+  expect plan_line(tab) == "140,-36 550,-94 130,-384 590,-704"
+  tab.focus(css("li:first-child button"))
+  for key in ["space", "down", "space"] { tab.press(key) }
+  expect tickets(tab) == ["Burning sauce", "Fallen cake"]
+  expect plan_line(tab) == "140,-36 130,-384 550,-94 590,-704"
+  expect tab.texts(css(".pin[data-dish=cake]")) == ["2"]
+  tab.click("Take off")
+  expect tab.texts(css(".minimap .pin[data-dish=sauce]")) == ["1"]
+}
+
+test "pointing at a ticket lights only the places that its dish can be seen from" {
+  tab = open_tab("/")
+  expect tab.count(css(".refueling")) == 2
+  tab.hover(css(".name", text: "Burning sauce"))
+  expect tab.attribute(css(".refueling"), "data-dish") == "sauce"
+}
+
+test "a pause holds him in mid-air, and shows what's left to do" {
+  tab = start_flying()
+  fly(tab, to_the_cake)
+  hold(tab, ["left", "right"], 600ms)
+  (pose, time) = (chef_pose(tab), tab.texts(css(".time")))
+  tab.press("p")
+  tab.press("r")
+  wait(2s)
+  expect chef_pose(tab) == pose
+  expect tickets(tab) == ["Perfect cake", "Burning sauce"]
+  expect tab.texts(css(".pin")) == ["✓", "2"] and tab.count(css(".refueling")) == 1
+  tab.click("Resume")
+  expect tab.texts(css(".time")) == time
+  wait(200ms)
+  expect chef_pose(tab) != pose
+}
+
+test "leaving the tab pauses the game, and shuts his ears" {
+  tab = start_flying()
+  wait(1s)
+  tab.key_down("left")
+  tab.hide()
+  tab.show()
+  tab.click("Resume")
+  wait(200ms)
+  expect tab.count(css(".chef .jet")) == 0
+}
