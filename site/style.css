@@ -27,7 +27,7 @@ main {
 
 /* The picture spills out of this box to fill the window. The box says where the tower goes. */
 .stage { position: absolute; inset: 0 210px; transition: inset 400ms }
-.planning .stage { inset: 0 max(460px, 50vw - 120px) 0 max(0px, 50vw - 600px) }
+.title .stage, .planning .stage { inset: 0 max(480px, 50vw - 140px) 0 max(0px, 50vw - 620px) }
 .stage > svg { display: block; width: 100%; height: 100%; overflow: visible }
 
 /* Everything that he can touch has this outline, and the decorations don't. */

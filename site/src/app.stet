@@ -4,6 +4,7 @@ import ./hud { Hud }
 import ./outcome { Outcome }
 import ./planner { Planner }
 import ./stage { Stage }
+import ./title { Title }
 
 fn hear_key(event: KeyEvent) {
   if event.ctrl or event.meta or event.alt { return }
@@ -16,6 +17,7 @@ fn hear_key(event: KeyEvent) {
       (:flying, "r") => game.retry_landing()
       (:flying, "p" | "escape") => game.pause()
       (:planning, "p") => game.fly()
+      (:watching, "escape") => game.start_over()
       else => return
     }
   }
@@ -29,8 +31,9 @@ view Page() {
   >
     <Stage/>
     match game.screen {
+      :title => <Title/>
       :planning => <Planner/>
-      :flying => {
+      :flying | :watching => {
         <Hud/>
         <Outcome/>
       }

@@ -5,16 +5,22 @@ import ./controls
 import ./flight { ticks_per_second }
 import ./kitchen { Dish, Mistake }
 import ./levels { Level }
-import ./shift { Shift }
+import ./pilot { Pilot }
+import ./records { Best }
+import ./routes
+import ./saved
+import ./shift { Event, Shift }
 
-// The shift stands still while the player is planning, so that's also the pause screen.
-pub type Screen = planning | flying
+// The shift stands still while the player is planning, so that's also the pause screen. The
+// autopilot flies behind the title, and while the player is watching.
+pub type Screen = title | planning | flying | watching
 
-pub var screen = Screen.planning
+pub var screen = Screen.title
 pub var level = Level.bistro
 pub var shift = Shift(@level.kitchen())
 pub var camera = Camera.showing_all_of(@shift.kitchen)
 pub var plan: List<Mistake> = @shift.unfixed
+var pilot = Pilot(routes.route(@level))
 
 // The dish whose ticket is under the pointer.
 pub var spotlight: Dish? = none
@@ -24,6 +30,30 @@ pub live unfixed = @shift.unfixed
 pub live gaze = @shift.body.gaze()
 pub live in_sight = @shift.in_sight()
 pub live is_stranded = @shift.is_stranded()
+
+pub live result = Best {
+  ticks: min(@shift.ticks, records.longest_time),
+  has_no_retries: @shift.retries == 0,
+}
+
+pub fn open(chosen: Level) {
+  @level = chosen
+  @plan = @layout.mistakes
+  start_over()
+}
+
+pub fn show_title() {
+  open(:bistro)
+  hand_to_pilot(:title)
+}
+
+pub fn watch() { hand_to_pilot(:watching) }
+
+fn hand_to_pilot(behind: Screen) {
+  @shift = Shift(@layout)
+  @pilot = Pilot(routes.route(@level))
+  @screen = behind
+}
 
 pub fn fly() {
   @screen = :flying
@@ -54,8 +84,21 @@ task pause_when_away {
   pause()
 }
 
+task repeat_title_flight {
+  run while @screen == :title and not @shift.is_running()
+
+  await sleep(3s)
+  hand_to_pilot(:title)
+}
+
+fn tick() {
+  is_player = @screen == :flying
+  event = @shift.tick(if is_player { controls.ears } else { @pilot.choose_ears(@shift) })
+  if is_player and event == :served { saved.add_result(@level, @result) }
+}
+
 task play {
-  run while @screen == :flying
+  run while @screen != :planning
 
   var last_frame = await Window.next_frame()
 
@@ -66,7 +109,7 @@ task play {
     ticks_due += seconds_between(last_frame, now) * F64(ticks_per_second)
     last_frame = now
     while ticks_due >= 0.5 {
-      _ = @shift.tick(controls.ears)
+      tick()
       ticks_due -= 1.0
     }
   }
@@ -76,7 +119,7 @@ task move_camera {
   var last_frame = await Window.next_frame()
   loop {
     now = await Window.next_frame()
-    target = if @screen == :planning {
+    target = if @screen is :title | :planning {
       Camera.showing_all_of(@layout)
     } else {
       Camera.following(@shift.body, @layout)

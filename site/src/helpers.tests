@@ -5,9 +5,15 @@ import ./levels { Level }
 import ./pilot { Pilot, Step }
 import ./shift { Shift }
 
+pub fn start_planning() -> BrowserTab {
+  tab = open_tab("/")
+  tab.click("Play")
+  tab
+}
+
 // Opens the first kitchen, with the clock running.
 pub fn start_flying() -> BrowserTab {
-  tab = open_tab("/")
+  tab = start_planning()
   tab.click("Take off")
   tab
 }

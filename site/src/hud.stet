@@ -7,7 +7,12 @@ import ./gauge { Gauge }
 import ./map { Minimap }
 
 pub view Hud() {
-  live advice = coach.advice(game.shift)
+  live advice = if game.screen == :watching {
+    "The autopilot has the same two keys as you."
+  } else {
+    coach.advice(game.shift)
+  }
+
   live total = game.layout.mistakes.size
 
   <section class="instruments" aria-label="Instruments">
@@ -17,14 +22,20 @@ pub view Hud() {
       <div><dt>"Time"</dt><dd class="time">{clock.show_ticks(game.shift.ticks)}</dd></div>
     </dl>
     <div class="commands row">
-      <button aria-label="Retry" aria-keyshortcuts="R" on.click={game.retry_landing()}>
-        <Icon name={icons.undo_2}/><span>"Retry"</span><kbd>"R"</kbd>
-      </button>
-      <button aria-label="Pause" aria-keyshortcuts="P" on.click={game.pause()}>
-        <Icon name={icons.pause}/><span>"Pause"</span><kbd>"P"</kbd>
-      </button>
+      if game.screen == :watching {
+        <Command name="Stop" icon={icons.square} shortcut="Esc" on.run={game.start_over()}/>
+      } else {
+        <Command name="Retry" icon={icons.undo_2} shortcut="R" on.run={game.retry_landing()}/>
+        <Command name="Pause" icon={icons.pause} shortcut="P" on.run={game.pause()}/>
+      }
     </div>
   </section>
   <Minimap/>
   <p class="advice" class.silent={@advice.is_empty()} role="status">{@advice}</p>
+}
+
+view Command(name: Str, icon: icons.Drawing, shortcut: Str, on.run) {
+  <button aria-label={name} on.click={on.run()}>
+    <Icon name={icon}/><span>{name}</span><kbd>{shortcut}</kbd>
+  </button>
 }

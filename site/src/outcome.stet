@@ -5,6 +5,7 @@ import ./game
 
 pub view Outcome() {
   match game.shift.stance {
+    _ if game.screen == :watching => if not game.shift.is_running() { <YourTurn/> }
     :crashed(:too_fast) => <Setback title="Flat as a crêpe">
       "He came down too fast. Open both ears just before he lands."
     </Setback>
@@ -46,9 +47,45 @@ view Setback(title: Str, children: view(), is_upstairs: Bool = false, is_strande
 }
 
 view Success() {
+  live par = clock.show_seconds(game.level.par_seconds)
+  live retries = game.shift.retries
+
   <section class="outcome paper low" role="alert">
     <h2>"Dinner is served!"</h2>
-    <p>"Every dish was saved in {clock.show_ticks(game.shift.ticks)}."</p>
-    <div class="row"><button on.click={game.start_over()}>"Fly it again"</button></div>
+    <ul class="awards">
+      <Award is_won>"Calm, with every dish saved"</Award>
+      <Award is_won={game.result.is_within_par(game.level)}>
+        "{clock.show_ticks(game.shift.ticks)}, against a par of {@par}"
+      </Award>
+      <Award is_won={@retries == 0}>
+        if @retries == 0 { "No retries" } else { {@retries.with_noun("retry", "retries")} }
+      </Award>
+    </ul>
+    <div class="row">
+      if game.level.next() is some(next) {
+        <button class="primary" autofocus on.click={game.open(next)}>"Next kitchen"</button>
+      } else {
+        <button class="primary" autofocus on.click={game.show_title()}>"Hang up the hat"</button>
+      }
+      <button on.click={game.start_over()}>"Fly it again"</button>
+    </div>
+  </section>
+}
+
+view Award(is_won: Bool, children: view()) {
+  <li class.won={is_won}>
+    <span class="star" role="img" aria-label={if is_won { "Star won" } else { "Star missed" }}>
+      if is_won { "★" } else { "☆" }
+    </span>
+    children()
+  </li>
+}
+
+view YourTurn() {
+  <section class="outcome paper low" role="alert">
+    <h2>"That's one way to do it"</h2>
+    <div class="row">
+      <button class="primary" autofocus on.click={game.start_over()}>"My turn"</button>
+    </div>
   </section>
 }

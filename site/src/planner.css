@@ -1,8 +1,8 @@
 .planner {
   position: absolute;
   top: 50%;
-  right: max(24px, 50vw - 560px);
-  width: 420px;
+  right: max(24px, 50vw - 600px);
+  width: 440px;
   max-height: calc(100% - 32px);
   grid-template-rows: auto auto minmax(0, 1fr) auto;
   translate: 0 -50%;

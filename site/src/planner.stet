@@ -33,7 +33,12 @@ pub view Planner() {
       <button class="primary" autofocus on.click={game.fly()}>
         if @has_begun { "Resume" } else { "Take off" }
       </button>
-      if @has_begun { <button on.click={game.start_over()}>"Start over"</button> }
+      if @has_begun {
+        <button on.click={game.start_over()}>"Start over"</button>
+      } else {
+        <button on.click={game.watch()}>"Show me"</button>
+      }
+      <button on.click={game.show_title()}>"Kitchens"</button>
     </div>
   </section>
 }

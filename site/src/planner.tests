@@ -1,5 +1,5 @@
-import test_tabs { BrowserTab, css, open_tab, wait }
-import ./helpers { chef_pose, fly, hold, psi_shown, start_flying, to_the_cake }
+import test_tabs { BrowserTab, css, wait }
+import ./helpers { chef_pose, fly, hold, psi_shown, start_flying, start_planning, to_the_cake }
 
 with test_tabs
 
@@ -7,14 +7,14 @@ fn tickets(tab: BrowserTab) -> List<Text> { tab.texts(css(".ticket .name")) }
 fn plan_line(tab: BrowserTab) -> Text? { tab.attribute(css(".plan-line"), "points") }
 
 test "nothing happens until he takes off" {
-  tab = open_tab("/")
+  tab = start_planning()
   wait(2s)
   tab.click("Take off")
   expect psi_shown(tab) == 0 and tab.texts(css(".time")) == ["0:00.0"]
 }
 
 test "moving a ticket changes the line and the numbers on both maps" {
-  tab = open_tab("/")
+  tab = start_planning()
   expect tickets(tab) == ["Fallen cake", "Burning sauce"]
   expect tab.texts(css(".ticket .rate")) == ["+18 psi/s", "+30 psi/s"]
   expect plan_line(tab) == "140,-36 550,-94 130,-384 590,-704"
@@ -28,7 +28,7 @@ test "moving a ticket changes the line and the numbers on both maps" {
 }
 
 test "pointing at a ticket lights only the places that its dish can be seen from" {
-  tab = open_tab("/")
+  tab = start_planning()
   expect tab.count(css(".refueling")) == 2
   tab.hover(css(".name", text: "Burning sauce"))
   expect tab.attribute(css(".refueling"), "data-dish") == "sauce"

@@ -1,0 +1,47 @@
+// The first screen, which explains the game and lists the kitchens.
+import ./clock
+import ./game
+import ./levels { Level }
+import ./saved
+
+pub view Title() {
+  <section class="title-card paper">
+    <h1><small>"The Chef"</small>" Boils Over"</h1>
+    <p>
+      "He flies on the steam from his ears, and only the sight of a ruined dish makes more. Land beside each one to save it, and reach the dining room calm. "
+      <strong>"Every dish you fix is one less place to refuel."</strong>
+    </p>
+    <ul class="keys">
+      <li><span><kbd>"←"</kbd></span>"Left ear tips him right"</li>
+      <li><span><kbd>"←"</kbd><kbd>"→"</kbd></span>"Both ears lift him"</li>
+      <li><span><kbd>"→"</kbd></span>"Right ear tips him left"</li>
+    </ul>
+    <div class="row">
+      <button class="primary" autofocus on.click={game.open(saved.records.next_to_play())}>
+        "Play"
+      </button>
+    </div>
+    <ol class="kitchens" aria-label="Kitchens">
+      for level in Level.all { <li><KitchenButton level={level}/></li> }
+    </ol>
+  </section>
+}
+
+view KitchenButton(level: Level) {
+  live best = saved.records.best(level)
+  live stars = @best.map(it => it.stars(level)) else 0
+
+  <button class="plain" on.click={game.open(level)}>
+    <b>{level.title}</b>
+    <span class="detail">
+      if @best is some(best) {
+        {clock.show_ticks(best.ticks)}
+      } else {
+        {level.kitchen().mistakes.size.with_noun("dish", "dishes")}
+      }
+    </span>
+    <span class="stars" role="img" aria-label="{@stars} of 3 stars">
+      "{"★".repeat(@stars)}{"☆".repeat(3 - @stars)}"
+    </span>
+  </button>
+}

@@ -1,0 +1,70 @@
+import test_tabs { BrowserTab, css, open_tab, wait }
+import ./helpers { fly, hold, start_flying, start_planning }
+import ./routes
+
+with test_tabs
+
+fn stars(tab: BrowserTab) -> List<Text> { tab.texts(css(".kitchens .stars")) }
+
+const no_stars: List<Text> = ["☆☆☆", "☆☆☆", "☆☆☆", "☆☆☆", "☆☆☆"]
+
+test "any kitchen can be chosen, and has its own tickets" {
+  tab = open_tab("/")
+  expect tab.texts(css(".detail")) == ["2 dishes", "4 dishes", "3 dishes", "6 dishes", "7 dishes"]
+  tab.click(css(".kitchens li:nth-child(3) button"))
+  expect tab.is_visible("Kitchen 3 · par 1:15")
+  expect tab.texts(css(".ticket .name")) == ["Burning sauce", "Fallen cake", "Sunken soufflé"]
+  expect tab.count(css(".station.ruined")) == 3 and tab.count(css("[data-material=glass]")) == 1
+}
+
+test "a win is remembered after a reload, and Play goes on to the next kitchen" {
+  tab = start_flying()
+  fly(tab, routes.route(:bistro))
+  time = tab.texts(css(".time")).join("")
+  expect tab.count(css(".awards .won")) == 3
+    and tab.has_text(css(".awards"), "{time}, against a par of 0:30")
+  tab.click("Next kitchen")
+  expect tab.is_visible("Kitchen 2 · par 0:45")
+  tab.reload()
+  expect stars(tab)[..2] == ["★★★", "☆☆☆"] and tab.texts(css(".detail"))[0] == time
+  tab.click("Play")
+  expect tab.is_visible("Kitchen 2 · par 0:45")
+}
+
+test "a slow win with a retry earns one star" {
+  tab = start_flying()
+  wait(10s)
+  tab.press("r")
+  fly(tab, routes.route(:bistro))
+  expect tab.texts(css(".awards .star")) == ["★", "☆", "☆"]
+    and tab.has_text(css(".awards"), "1 retry")
+  tab.reload()
+  expect stars(tab)[0] == "★☆☆"
+}
+
+test "the flight behind the title wins no stars, and starts again" {
+  tab = open_tab("/")
+  tab.set_frame_rate(10)
+  expect test_tabs.becomes_true(30s, () => tab.count(css(".delighted")) == 1)
+  wait(4s)
+  expect tab.count(css(".station.ruined")) == 2 and stars(tab) == no_stars
+}
+
+test "a demonstration ignores the keys, wins no stars, and hands back a fresh kitchen" {
+  tab = start_planning()
+  tab.set_frame_rate(10)
+  tab.click("Show me")
+  hold(tab, ["left", "right", "r"], 10s)
+  wait(20s)
+  tab.click("My turn")
+  expect tab.count(css(".station.ruined")) == 2 and tab.is_visible("Take off")
+  tab.click("Kitchens")
+  expect stars(tab) == no_stars
+}
+
+test "records that can't be read count as none" {
+  tab = open_tab("/")
+  tab.store(:local, "chef-records", `{"by_kitchen":{"bistro":{"ticks":-5,"has_no_retries":true}}}`)
+  tab.reload()
+  expect stars(tab) == no_stars
+}
