@@ -3,8 +3,11 @@ import ./game
 import ./hud { Hud }
 import ./outcome { Outcome }
 import ./planner { Planner }
+import ./sound { Speaker, WebAudio }
 import ./stage { Stage }
 import ./title { Title }
+
+with Speaker = WebAudio {}
 
 fn hear_key(event: KeyEvent) {
   if event.ctrl or event.meta or event.alt { return }

@@ -1,8 +1,9 @@
 import test_tabs { css, wait }
-import ./helpers { Pose, chef_pose, fly, hold, start_flying, to_the_cake }
+import ./helpers { Silence, Pose, chef_pose, fly, hold, start_flying, to_the_cake }
 import ./routes
+import ./sound { Speaker }
 
-with test_tabs
+with test_tabs, Speaker = Silence {}
 
 test "both ears lift him straight up, with a jet from each" {
   tab = start_flying()
@@ -11,7 +12,7 @@ test "both ears lift him straight up, with a jet from each" {
   tab.key_down("left")
   tab.key_down("right")
   wait(800ms)
-  expect tab.count(css(".chef .jet")) == 2
+  expect tab.count(css(".chef .jet")) == 2 and tab.count(css(".puffs circle")) > 10
   expect chef_pose(tab).y > 120.0 and chef_pose(tab).x == 140.0
 }
 
@@ -59,4 +60,15 @@ test "the guests are delighted when he arrives calm with every dish saved" {
   expect tab.count(css(".dining-room.waiting")) == 1
   fly(tab, routes.route(:bistro))
   expect tab.count(css(".dining-room.delighted")) == 1
+}
+
+test "his ears hiss until the game is paused, and a repair rings out" {
+  tab = start_flying()
+  fly(tab, to_the_cake)
+  expect Speaker.play.calls.size == 1 and Speaker.play.calls[0].args.event is :repaired(_)
+  tab.key_down("left")
+  wait(100ms)
+  expect Speaker.set_steam.calls.last()?.args.open_ears == 1
+  tab.press("p")
+  expect Speaker.set_steam.calls.last()?.args.open_ears == 0
 }

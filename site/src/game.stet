@@ -1,5 +1,6 @@
 // The game in progress, and the loop that runs it.
 import extra/sortable
+import ./boiler { Jets }
 import ./camera { Camera }
 import ./controls
 import ./flight { ticks_per_second }
@@ -9,7 +10,9 @@ import ./pilot { Pilot }
 import ./records { Best }
 import ./routes
 import ./saved
-import ./shift { Event, Shift }
+import ./shift { Shift }
+import ./sound { Speaker }
+import ./steam { Steam }
 
 // The shift stands still while the player is planning, so that's also the pause screen. The
 // autopilot flies behind the title, and while the player is watching.
@@ -19,6 +22,7 @@ pub var screen = Screen.title
 pub var level = Level.bistro
 pub var shift = Shift(@level.kitchen())
 pub var camera = Camera.showing_all_of(@shift.kitchen)
+pub var steam = Steam()
 pub var plan: List<Mistake> = @shift.unfixed
 var pilot = Pilot(routes.route(@level))
 
@@ -47,7 +51,10 @@ pub fn show_title() {
   hand_to_pilot(:title)
 }
 
-pub fn watch() { hand_to_pilot(:watching) }
+pub fn watch() {
+  Speaker.wake()
+  hand_to_pilot(:watching)
+}
 
 fn hand_to_pilot(behind: Screen) {
   @shift = Shift(@layout)
@@ -55,7 +62,23 @@ fn hand_to_pilot(behind: Screen) {
   @screen = behind
 }
 
+// A shift that has ended keeps its last jets, and a chef who has boiled over blows for show.
+pub live jets = match @shift.stance {
+  :standing | :flying => @shift.jets
+  :boiled_over => Jets { left: boiler.ear_flow, right: boiler.ear_flow }
+  :crashed(_) | :served => Jets {}
+}
+
+live is_audible = saved.settings.has_sound and @screen is :flying | :watching
+live open_ears = [@jets.left, @jets.right].count(flow => @is_audible and flow > 0)
+
+live is_whistling = @is_audible
+  and @shift.is_running()
+  and @shift.pressure == boiler.full
+  and not @in_sight.is_empty()
+
 pub fn fly() {
+  Speaker.wake()
   @screen = :flying
   @spotlight = none
 }
@@ -67,6 +90,8 @@ pub fn return_to_repair() { @shift.return_to_repair() }
 // The plan is kept, since the player may only want to fly it better.
 pub fn start_over() {
   @shift = Shift(@layout)
+  @steam = Steam()
+  @spotlight = none
   @screen = :planning
 }
 
@@ -84,6 +109,12 @@ task pause_when_away {
   pause()
 }
 
+task sound_the_steam {
+  restart on @open_ears, @is_whistling
+
+  Speaker.set_steam(@open_ears, @is_whistling)
+}
+
 task repeat_title_flight {
   run while @screen == :title and not @shift.is_running()
 
@@ -95,6 +126,8 @@ fn tick() {
   is_player = @screen == :flying
   event = @shift.tick(if is_player { controls.ears } else { @pilot.choose_ears(@shift) })
   if is_player and event == :served { saved.add_result(@level, @result) }
+  if @is_audible and event != :nothing { Speaker.play(event) }
+  @steam.tick(@shift.body, @jets)
 }
 
 task play {

@@ -3,7 +3,16 @@ import test_tabs { BrowserTab, css, open_tab, wait }
 import ./boiler { Ears }
 import ./levels { Level }
 import ./pilot { Pilot, Step }
-import ./shift { Shift }
+import ./shift { Event, Shift }
+import ./sound { Speaker }
+
+pub data Silence {}
+
+pub Silence is Speaker {
+  fn wake(self) {}
+  fn set_steam(self, _open_ears: Int, _is_whistling: Bool) {}
+  fn play(self, _event: Event) {}
+}
 
 pub fn start_planning() -> BrowserTab {
   tab = open_tab("/")

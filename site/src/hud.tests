@@ -1,7 +1,8 @@
 import test_tabs { css, wait }
-import ./helpers { fly, hold, psi_shown, start_flying, to_the_cake }
+import ./helpers { Silence, fly, hold, psi_shown, start_flying, to_the_cake }
+import ./sound { Speaker }
 
-with test_tabs
+with test_tabs, Speaker = Silence {}
 
 test "the gauge rises at the rate that's written over the cake, and stops at 100" {
   tab = start_flying()

@@ -1,7 +1,8 @@
 import test_tabs { BrowserTab, css, wait }
-import ./helpers { chef_pose, fly, hold, psi_shown, start_flying, to_the_cake }
+import ./helpers { Silence, chef_pose, fly, hold, psi_shown, start_flying, to_the_cake }
+import ./sound { Speaker }
 
-with test_tabs
+with test_tabs, Speaker = Silence {}
 
 fn title(tab: BrowserTab) -> Text { tab.texts(css(".outcome h2")).join("") }
 

@@ -4,7 +4,7 @@
   right: max(24px, 50vw - 600px);
   width: 440px;
   max-height: calc(100% - 32px);
-  grid-template-rows: auto auto minmax(0, 1fr) auto;
+  grid-template-rows: auto auto minmax(0, 1fr) auto auto;
   translate: 0 -50%;
 }
 

@@ -5,6 +5,7 @@ import ./clock
 import ./dishes { DishPicture }
 import ./game
 import ./kitchen { Mistake }
+import ./saved
 
 pub view Planner() {
   live has_begun = game.shift.ticks > 0
@@ -40,6 +41,7 @@ pub view Planner() {
       }
       <button on.click={game.show_title()}>"Kitchens"</button>
     </div>
+    <Settings/>
   </section>
 }
 
@@ -64,5 +66,19 @@ view Ticket(mistake: Mistake) {
     <span class="rate">
       if @is_ruined { "+{@dish.severity.anger} psi/s" } else { "Saved" }
     </span>
+  </div>
+}
+
+view Settings() {
+  <div class="settings row">
+    <label>
+      <input
+        type="checkbox"
+        role="switch"
+        checked={saved.settings.has_sound}
+        on.change={saved.set_sound(checked)}
+      />
+      "Sound"
+    </label>
   </div>
 }

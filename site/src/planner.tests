@@ -1,7 +1,10 @@
 import test_tabs { BrowserTab, css, wait }
-import ./helpers { chef_pose, fly, hold, psi_shown, start_flying, start_planning, to_the_cake }
+import ./helpers {
+  Silence, chef_pose, fly, hold, psi_shown, start_flying, start_planning, to_the_cake,
+}
+import ./sound { Speaker }
 
-with test_tabs
+with test_tabs, Speaker = Silence {}
 
 fn tickets(tab: BrowserTab) -> List<Text> { tab.texts(css(".ticket .name")) }
 fn plan_line(tab: BrowserTab) -> Text? { tab.attribute(css(".plan-line"), "points") }
@@ -60,4 +63,16 @@ test "leaving the tab pauses the game, and shuts his ears" {
   tab.click("Resume")
   wait(200ms)
   expect tab.count(css(".chef .jet")) == 0
+}
+
+test "the sound can be turned off, and stays off" {
+  tab = start_planning()
+  expect tab.is_checked("Sound")
+  tab.click("Sound")
+  tab.reload()
+  tab.click("Play")
+  expect not tab.is_checked("Sound")
+  tab.click("Take off")
+  hold(tab, ["left", "right"], 2s)
+  expect Speaker.play.calls.is_empty() and Speaker.set_steam.calls.all(it => it.args.open_ears == 0)
 }

@@ -1,10 +1,18 @@
 // What the browser remembers between visits.
+import json { Json }
 import storage
 import ./levels { Level }
 import ./records { Best, Records }
 
-live slot = storage.slot("chef-records", Records {})
+pub data Settings { has_sound: Bool = true }
+Settings is Json
 
-pub live records = @slot.value
+live settings_slot = storage.slot("chef-settings", Settings {})
+live records_slot = storage.slot("chef-records", Records {})
 
-pub fn add_result(level: Level, flown: Best) { @slot.change(it => it.add(level, flown)) }
+pub live settings = @settings_slot.value
+pub live records = @records_slot.value
+
+pub fn set_sound(is_on: Bool) { @settings_slot.change(it => it.has_sound = is_on) }
+
+pub fn add_result(level: Level, flown: Best) { @records_slot.change(it => it.add(level, flown)) }

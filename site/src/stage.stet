@@ -20,6 +20,7 @@ pub view Stage() {
       } else {
         <Beam gaze={game.gaze} blocks={game.layout.blocks} is_angry={not game.in_sight.is_empty()}/>
       }
+      <Puffs/>
       for i, block in game.layout.blocks key i { <BlockPicture block={block}/> }
       <Carpet layout={game.layout}/>
       for mistake in game.layout.mistakes {
@@ -38,8 +39,21 @@ pub view Stage() {
         body={game.shift.body}
         stance={game.shift.stance}
         pressure={game.shift.pressure}
-        jets={game.shift.jets}
+        jets={game.jets}
       />
     </svg>
   </div>
+}
+
+view Puffs() {
+  <g class="puffs" fill="#fff">
+    for puff in game.steam.puffs {
+      <circle
+        cx={puff.x.round()}
+        cy={-puff.y.round()}
+        r={puff.radius().round_to(1)}
+        fill-opacity={puff.opacity().round_to(2)}
+      />
+    }
+  </g>
 }

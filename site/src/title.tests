@@ -1,8 +1,9 @@
 import test_tabs { BrowserTab, css, open_tab, wait }
-import ./helpers { fly, hold, start_flying, start_planning }
+import ./helpers { Silence, fly, hold, start_flying, start_planning }
 import ./routes
+import ./sound { Speaker }
 
-with test_tabs
+with test_tabs, Speaker = Silence {}
 
 fn stars(tab: BrowserTab) -> List<Text> { tab.texts(css(".kitchens .stars")) }
 
