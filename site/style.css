@@ -23,6 +23,7 @@ main {
   color: var(--ink);
   background: linear-gradient(#15162f, #35285a 70%, #6a3b63);
   outline: none;
+  touch-action: manipulation;
 }
 
 /* The picture spills out of this box to fill the window. The box says where the tower goes. */
@@ -54,3 +55,15 @@ h2 { font: italic 700 1.9rem / 1.1 var(--font-heading); color: var(--tomato) }
 .blunder { --tone: #ffab57 }
 .disaster { --tone: #ff7566 }
 .done { --tone: #8fdca9 }
+
+@media (orientation: portrait) {
+  .stage { inset: 84px 0 130px }
+  .title .stage { inset: 0 0 62% }
+  .planning .stage { inset: 0 0 50% }
+  .paper { padding: 14px; gap: 10px }
+  h2 { font-size: 1.5rem }
+}
+
+@media (prefers-reduced-motion: reduce) {
+  *, ::before, ::after { animation: none !important; transition: none !important }
+}

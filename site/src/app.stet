@@ -2,6 +2,7 @@ import ./controls
 import ./game
 import ./hud { Hud }
 import ./outcome { Outcome }
+import ./pads { Pads }
 import ./planner { Planner }
 import ./sound { Speaker, WebAudio }
 import ./stage { Stage }
@@ -38,6 +39,7 @@ view Page() {
       :planning => <Planner/>
       :flying | :watching => {
         <Hud/>
+        if game.screen == :flying { <Pads/> }
         <Outcome/>
       }
     }

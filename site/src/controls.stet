@@ -1,25 +1,49 @@
 // Which ears the player is holding open.
 import ./boiler { Ears }
+import ./saved
+
+pub type Side = left | right
 
 // These are physical keys, so A and D are in the same place on any layout.
-const left_keys: List<Text> = ["ArrowLeft", "KeyA"]
-const right_keys: List<Text> = ["ArrowRight", "KeyD"]
+table side_of_key(code: Str) -> Side? {
+  "ArrowLeft" or "KeyA"  => :left
+  "ArrowRight" or "KeyD" => :right
+  else                   => none
+}
 
 var held_keys = Set<Text>()
 
+// The pad that each finger or mouse is pressing, by the pointer's id.
+var pointers = Map<Int, Side>()
+
 pub live ears = Ears {
-  left: left_keys.any(code => @held_keys.has(code)),
-  right: right_keys.any(code => @held_keys.has(code)),
+  left: is_held(other_if_swapped(:left)),
+  right: is_held(other_if_swapped(:right)),
 }
 
-pub fn is_ear_key(code: Str) -> Bool { left_keys.has(code) or right_keys.has(code) }
+// The left ear pushes him to the right. Some players would rather press the way they want to go.
+pub fn other_if_swapped(side: Side) -> Side {
+  if not saved.settings.swaps_ears { return side }
+  if side == :left { :right } else { :left }
+}
+
+pub fn is_held(side: Side) -> Bool {
+  @held_keys.any(code => side_of_key(code) == side) or @pointers.any((_, pad) => pad == side)
+}
+
+pub fn is_ear_key(code: Str) -> Bool { side_of_key(code) is not none }
 pub fn press_key(code: Str) { @held_keys.add(code) }
 pub fn release_key(code: Str) { @held_keys.swap_remove(code) }
+
+pub fn press_pad(pointer: Int, side: Side) { @pointers[pointer] = side }
+pub fn release_pad(pointer: Int) { _ = @pointers.swap_remove(pointer) }
+pub fn release_pads() { @pointers = Map() }
 
 // A key that's let go in another window is never reported.
 task release_on_blur {
   loop {
     await Window.wait_for(["blur", "visibilitychange"])
     @held_keys = Set<Text>()
+    release_pads()
   }
 }

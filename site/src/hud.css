@@ -9,7 +9,7 @@ dd { margin: 0; font-size: 1.2rem; font-weight: 700; font-variant-numeric: tabul
 
 .advice {
   position: absolute;
-  inset: auto 12px 14px;
+  inset: auto 210px 14px;
   width: fit-content;
   margin: 0 auto;
   padding: 8px 18px;
@@ -21,3 +21,25 @@ dd { margin: 0; font-size: 1.2rem; font-weight: 700; font-variant-numeric: tabul
 }
 
 .silent { opacity: 0 }
+
+@media (orientation: portrait), (max-height: 620px) {
+  dl { padding: 4px 10px; gap: 0 }
+  dl div { padding: 0; border: 0 }
+  dd { font-size: 1rem }
+  .commands { grid-auto-flow: column }
+  .commands span, kbd { display: none }
+  .advice { font-size: 0.9rem; padding: 6px 14px }
+}
+
+@media (max-height: 620px) {
+  .instruments { top: 8px; width: 170px; grid-template-columns: 110px 1fr; gap: 6px }
+  dl { order: 1; grid-column: span 2 }
+  .commands { grid-auto-flow: row }
+}
+
+@media (orientation: portrait) {
+  .instruments { inset: 8px 8px auto; width: auto; grid-template-columns: 104px 1fr auto; align-items: start; gap: 8px }
+  dl { order: 0; grid-column: auto; max-width: 200px }
+  .commands { grid-auto-flow: column }
+  .advice { inset: auto 12px 118px }
+}

@@ -16,7 +16,7 @@
   top: 20px;
   right: 20px;
   width: 170px;
-  max-height: calc(100% - 40px);
+  max-height: calc(100% - 170px);
   border-radius: 8px;
 }
 
@@ -25,3 +25,7 @@
 .glass { fill: #5fb9d6 }
 .laundry { fill: #a9c6e8 }
 .you { fill: #fff; stroke: var(--ink); stroke-width: 16 }
+
+@media (orientation: portrait) {
+  .minimap { display: none }
+}

@@ -19,3 +19,8 @@
 
 @keyframes arrive { from { opacity: 0; transform: scale(0.9) } }
 @keyframes shine { from { transform: scale(0) rotate(-70deg) } }
+
+@media (orientation: portrait) {
+  .outcome:not(.low) { top: 120px }
+  .low { bottom: 120px }
+}

@@ -27,3 +27,13 @@ hgroup > * { margin: 0 }
   background: var(--tone);
   text-align: center;
 }
+
+@media (orientation: portrait) {
+  .planner { inset: auto 8px 8px; width: auto; max-height: 50%; translate: none }
+}
+
+/* Where there's little room, the whole panel scrolls and its buttons come before the tickets. */
+@media (orientation: portrait), (max-height: 600px) {
+  .planner { grid-template-rows: none; overflow: auto; font-size: 0.9rem }
+  .tickets { overflow: visible; order: 1 }
+}

@@ -80,5 +80,14 @@ view Settings() {
       />
       "Sound"
     </label>
+    <label>
+      <input
+        type="checkbox"
+        role="switch"
+        checked={saved.settings.swaps_ears}
+        on.change={saved.set_swapped(checked)}
+      />
+      "Left key flies left"
+    </label>
   </div>
 }

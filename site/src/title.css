@@ -42,3 +42,15 @@ li { margin: 0 }
 .kitchens b { flex: 1; font: italic 700 1.15rem var(--font-heading); text-align: start }
 .detail { color: #6b5a5e; font-variant-numeric: tabular-nums }
 .stars { color: #b9770a; font-size: 1.2rem }
+
+@media (orientation: portrait) {
+  .title-card { inset: auto 8px 8px; width: auto; max-height: 62%; padding: 14px; gap: 10px; translate: none }
+  h1 { font-size: 2.3rem }
+  h1 small { display: inline; font-size: 0.7em }
+  p { font-size: 0.9rem }
+}
+
+@media (max-height: 500px) {
+  h1 { font-size: 2.3rem }
+  h1 small { display: inline }
+}

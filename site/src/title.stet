@@ -1,5 +1,6 @@
 // The first screen, which explains the game and lists the kitchens.
 import ./clock
+import ./controls { Side }
 import ./game
 import ./levels { Level }
 import ./saved
@@ -12,9 +13,9 @@ pub view Title() {
       <strong>"Every dish you fix is one less place to refuel."</strong>
     </p>
     <ul class="keys">
-      <li><span><kbd>"←"</kbd></span>"Left ear tips him right"</li>
+      <li><span><kbd>"←"</kbd></span>{one_ear(:left)}</li>
       <li><span><kbd>"←"</kbd><kbd>"→"</kbd></span>"Both ears lift him"</li>
-      <li><span><kbd>"→"</kbd></span>"Right ear tips him left"</li>
+      <li><span><kbd>"→"</kbd></span>{one_ear(:right)}</li>
     </ul>
     <div class="row">
       <button class="primary" autofocus on.click={game.open(saved.records.next_to_play())}>
@@ -25,6 +26,14 @@ pub view Title() {
       for level in Level.all { <li><KitchenButton level={level}/></li> }
     </ol>
   </section>
+}
+
+fn one_ear(key: Side) -> Str {
+  if controls.other_if_swapped(key) == :left {
+    "Left ear tips him right"
+  } else {
+    "Right ear tips him left"
+  }
 }
 
 view KitchenButton(level: Level) {
