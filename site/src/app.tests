@@ -13,6 +13,7 @@ test "both ears lift him straight up, with a jet from each" {
   tab.key_down("right")
   wait(800ms)
   expect tab.count(css(".chef .jet")) == 2 and tab.count(css(".puffs circle")) > 10
+  expect tab.attribute(css(".steam-left"), "width")?.to_float() == F64(helpers.psi_shown(tab)) / 2.0
   expect chef_pose(tab).y > 120.0 and chef_pose(tab).x == 140.0
 }
 

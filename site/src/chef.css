@@ -7,6 +7,8 @@
 }
 
 .crash-warning { fill: none; stroke: #e0200f; stroke-width: 6; stroke-linecap: round }
+.steam-left { fill: #ffab57 }
+.steam-left.calm { fill: #6fdc9a }
 .pose { transform-origin: 0 36px; transition: transform 120ms }
 .flat { transform: scale(1.45, 0.5) }
 .cheering { animation: cheer 320ms infinite alternate ease-out }

@@ -1,11 +1,14 @@
 // The chef. He's drawn around his middle, looking to the right.
 import ./boiler { Jets, Pressure }
-import ./flight { Body }
+import ./flight { Body, Facing }
 import ./shift { Stance }
 
 pub view Chef(body: Body, stance: Stance, pressure: Pressure, jets: Jets) {
   live place = "translate({body.x.to_fixed(1)} {(-body.y).to_fixed(1)})"
 
+  if stance == :flying {
+    <g transform={@place}><SteamBar pressure={pressure}/></g>
+  }
   if body.speed_y < 0.0 and body.landing_fault() is not none {
     <path
       class="crash-warning"
@@ -22,8 +25,8 @@ pub view Chef(body: Body, stance: Stance, pressure: Pressure, jets: Jets) {
       <Uniform is_flying={stance == :flying}/>
       <g transform="translate(0 -6)">
         <Head
-          heat={F64(pressure) / F64(boiler.full)}
-          look={body.facing.sign}
+          pressure={pressure}
+          facing={body.facing}
           jets={jets}
           is_dazed={stance is :crashed(_)}
         />
@@ -43,18 +46,34 @@ view Uniform(is_flying: Bool) {
   <path fill="#c8362b" stroke-width="1.5" d="M -11 15 h 22 l -9 6 l 3 6 h -10 l 3 -6 z"/>
 }
 
-// `heat` runs from 0 to 1, and `look` is -1 for left or 1 for right.
-pub view Head(heat: F64, look: F64, jets: Jets, is_dazed: Bool) {
-  live hue = (27.0 - 29.0 * heat).round()
-  live lightness = (79.0 - 23.0 * heat).round()
+// A small copy of the gauge, so that the player needn't look away from him in flight.
+view SteamBar(pressure: Pressure) {
+  <rect fill="#33202a" x="-28" y="-88" width="56" height="11" rx="5"/>
+  <rect
+    class="steam-left"
+    class.calm={pressure <= boiler.calm}
+    x="-25"
+    y="-85"
+    width={F64(boiler.psi(pressure)) / 2.0}
+    height="5"
+    rx="2"
+  />
+}
 
-  <g class="head" class.fuming={heat > 0.97}>
+pub view Head(pressure: Pressure, facing: Facing, jets: Jets, is_dazed: Bool = false) {
+  live heat = F64(pressure) / F64(boiler.full)
+  live hue = (27.0 - 29.0 * @heat).round()
+  live lightness = (79.0 - 23.0 * @heat).round()
+
+  <g class="head" class.fuming={@heat > 0.97}>
     <g fill="hsl({@hue} 84% {@lightness}%)">
       <Ear side={-1} is_blowing={jets.left > 0}/>
       <Ear side={1} is_blowing={jets.right > 0}/>
       <path d="M -19 -17 h 38 q 10 36 -19 36 q -29 0 -19 -36 z"/>
     </g>
-    <g transform="scale({look} 1) translate(4 0)"><Face heat={heat} is_dazed={is_dazed}/></g>
+    <g transform="scale({facing.sign} 1) translate(4 0)">
+      <Face heat={@heat} is_dazed={is_dazed}/>
+    </g>
     <g class="hat" fill="#fff">
       <path d="M -16 -23 v -9 a 10 10 0 1 1 6 -18 a 12 12 0 0 1 20 0 a 10 10 0 1 1 6 18 v 9 z"/>
       <path stroke="#d9cfd0" stroke-width="2" d="M -7 -27 v -11 M 0 -27 v -14 M 7 -27 v -11"/>
@@ -84,6 +103,7 @@ view Ear(side: Int, is_blowing: Bool) {
   </g>
 }
 
+// `heat` runs from 0 when he's empty to 1 when he's full.
 view Face(heat: F64, is_dazed: Bool) {
   live scowl = (heat * 8.0 - 1.5).round()
 

@@ -47,8 +47,8 @@ pub view Gauge(pressure: Pressure) {
         <path class="inked" fill="#33202a" d="M -4 10 L 0 -70 L 4 10 z"/>
       </g>
       <circle class="inked" fill="#d99a4e" r="9"/>
-      <text class="reading" y="52">"{@psi}"</text>
-      <text class="temper" class.calm={@is_calm} y="71">
+      <text class="reading" y="58">"{@psi}"</text>
+      <text class="temper" class.calm={@is_calm} y="74">
         if @is_calm { "CALM" } else { "ANGRY" }
       </text>
     </svg>

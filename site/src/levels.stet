@@ -5,7 +5,7 @@ import ./kitchen { Block, Dish, Floor, Kitchen, Material, Mistake, width }
 
 pub table Level | title: Str        | par_seconds: Int | advice: Str {
   bistro        | "The Bistro"      | 30               | "Glare at the cake until the boiler is full, then hop over and land on its mat."
-  brasserie     | "The Brasserie"   | 45               | "Something is burning behind the laundry, and it's a long way up afterward. Is the nearest dish the one to fix first?"
+  brasserie     | "The Brasserie"   | 45               | "He can fly through laundry, but he can't see through it. Is the nearest dish the one to fix first?"
   patisserie    | "The Pâtisserie"  | 75               | "He can see through glass, but he can't fly through it. Going down is cheap, and coming back up isn't."
   cellar        | "The Cellar"      | 90               | "He starts halfway up. Leave yourself something to be angry about on the way back."
   hotel         | "The Grand Hotel" | 90               | "Seven dishes, two chimneys and a critic at table one. Dead ends come first."

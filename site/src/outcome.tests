@@ -20,8 +20,9 @@ test "after a crash, a retry puts him back on his last landing with the cake sti
   (pose, psi) = (chef_pose(tab), psi_shown(tab))
   crash(tab)
   expect title(tab) == "Flat as a crêpe" and not tab.is_visible("Back to last repair")
+  expect tab.count(css(".beam")) == 0
   tab.press("enter")
-  expect title(tab) == "" and tab.count(css(".crash-warning")) == 0
+  expect title(tab) == "" and tab.count(css(".crash-warning")) == 0 and tab.count(css(".beam")) == 1
   expect chef_pose(tab) == pose and psi_shown(tab) == psi
   expect tab.texts(css(".saved")) == ["1 of 2"]
 }

@@ -12,6 +12,7 @@ hgroup > * { margin: 0 }
 .tickets { display: grid; gap: 8px; overflow: hidden auto }
 .tickets small { color: #6b5a5e }
 .primary { flex: 1 }
+.settings { column-gap: 28px }
 
 .ticket { display: flex; flex: 1; align-items: center; gap: 10px }
 .ticket svg { width: 42px; height: 32px; flex: none; overflow: visible }

@@ -1,16 +1,15 @@
 // The city and the kitchen's back wall. None of this can be touched, and none of it blocks his
 // view.
-import ./kitchen { width }
+import ./geometry { Point }
+import ./kitchen { Kitchen, width }
 import ./levels { Level, wall_thickness }
-
-const storey_height = 440
 
 // The city is far away, so it sinks more slowly than the tower does as the camera climbs.
 pub view City(camera_y: F64) {
   <g transform="translate(0 {(-0.8 * camera_y).to_fixed(1)})">
     <Stars/>
-    <circle fill="#fff3c4" cx="1180" cy="-260" r="46"/>
-    <circle fill="#fff3c4" cx="1180" cy="-260" r="70" opacity="0.08"/>
+    <circle fill="#fff3c4" cx="-190" cy="-330" r="46"/>
+    <circle fill="#fff3c4" cx="-190" cy="-330" r="70" opacity="0.08"/>
   </g>
   <g transform="translate(0 {(-0.35 * max(0.0, camera_y - 330.0)).to_fixed(1)})"><Rooftops/></g>
   <rect fill="#221a30" x="-6000" width="12000" height="3000"/>
@@ -39,12 +38,12 @@ view Rooftops() {
     <path fill="#e9b35a" opacity="0.75" d="M 10 12 h 14 v 22 h -14 z M 44 104 h 14 v 22 h -14 z"/>
   </pattern>
   <path
-    fill="#312754"
+    fill="#1d1838"
     transform="translate(990 0)"
     d="M -110 0 q 80 -220 104 -620 l 6 -70 l 6 70 q 24 400 104 620 z M -62 -210 h 124 v 16 h -124 z M -34 -400 h 68 v 14 h -68 z"
   />
-  for i in -16..22 {
-    height = 150 + (i + 16) * 67 % 140
+  for i in -26..36 {
+    height = 150 + (i + 26) * 67 % 140
     <g transform="translate({i * 170} {-height})">
       <rect fill="url(#lit-windows)" width="170" height={height + 1200}/>
       <path fill="#211b3b" d="M -4 1 l 22 -44 h 14 v -22 h 16 v 22 h 104 l 22 44 z"/>
@@ -67,18 +66,35 @@ pub view BackWall(level: Level) {
       />
     </pattern>
     <rect fill="url(#tiles)" y={-@height} width={width} height={@height}/>
-    for storey in 0..(level.kitchen().dining_room.y + 80) / storey_height {
-      y = -storey * storey_height - 250
-      window_x = if storey % 2 == 0 { 650 } else { 150 }
-      <g class="faint">
-        <g transform="translate({window_x} {y})"><Porthole/></g>
-        <g transform="translate({width - window_x} {y - 30})">
-          if storey % 3 == 2 { <Jars/> } else { <Pans/> }
-        </g>
+    for i, spot in bare_spots(level.kitchen()) key i {
+      <g class="faint" transform="translate({spot.x} {-spot.y})">
+        match i % 3 {
+          0 => <Pans/>
+          1 => <Porthole/>
+          else => <Jars/>
+        }
       </g>
     }
   </g>
   <g transform="translate(0 {-@height - wall_thickness})"><Roof name={level.title}/></g>
+}
+
+// Places to hang a decoration, well apart from each other and from everything that matters.
+fn bare_spots(layout: Kitchen) -> List<Point> {
+  var spots = List<Point>()
+  for y in 240..layout.dining_room.y - 100 by 40 {
+    for x in [150, 650, 400] {
+      is_bare = layout.blocks.all(it => {
+        rect = it.rect
+        x < rect.left - 115 or x > rect.right + 115 or y < rect.bottom - 75 or y > rect.top + 190
+      })
+
+      is_apart = spots.all(it => (it.x - x).abs() + (it.y - y).abs() > 440)
+      if is_bare and is_apart { spots.push(Point { x, y }) }
+    }
+  }
+
+  spots
 }
 
 view Porthole() {

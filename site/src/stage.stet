@@ -17,7 +17,7 @@ pub view Stage() {
       <DiningRoom layout={game.layout} mood={dining_room.mood_for(game.shift.stance)}/>
       if game.screen == :planning {
         <RefuelingSpots/>
-      } else {
+      } else if game.shift.is_running() {
         <Beam gaze={game.gaze} blocks={game.layout.blocks} is_angry={not game.in_sight.is_empty()}/>
       }
       <Puffs/>
@@ -32,7 +32,7 @@ pub view Stage() {
         for mistake in game.plan {
           <Pin mistake={mistake} scale={scale} height={75.0 + 15.0 * scale}/>
         }
-      } else {
+      } else if game.shift.is_running() {
         for mistake in game.in_sight { <Glare gaze={game.gaze} mistake={mistake}/> }
       }
       <Chef

@@ -1,6 +1,7 @@
 // The puffs of steam that he leaves behind. They're only for show.
 import ./boiler { Jets }
 import ./flight { Body, ticks_per_second }
+import ./kitchen
 
 const lifetime = 84
 const ticks_between_puffs = 4
@@ -17,8 +18,9 @@ pub fn Steam.new() -> Steam { Steam {} }
 
 pub fn Steam.tick(edit self, body: Body, jets: Jets) {
   for edit puff in @puffs {
-    puff.x += puff.speed_x
-    puff.y += puff.speed_y
+    // Steam spreads along the outer walls and the ground, and doesn't go through them.
+    puff.x = (puff.x + puff.speed_x).clamp(0.0, F64(kitchen.width))
+    puff.y = max(0.0, puff.y + puff.speed_y)
     puff.speed_x *= 0.965
     puff.speed_y = puff.speed_y * 0.965 + 0.015
     puff.age += 1

@@ -10,10 +10,14 @@
   translate: 0 -50%;
 }
 
+header { display: flex; align-items: center; justify-content: center; gap: 8px }
+header svg { flex: none; width: 116px; overflow: visible }
+
 h1 {
-  font: italic 800 4.2rem / 0.95 var(--font-heading);
+  margin: 0;
+  font: italic 800 3.6rem / 0.95 var(--font-heading);
   color: var(--tomato);
-  text-align: center;
+  white-space: nowrap;
   text-shadow: 3px 3px 0 var(--butter);
 }
 
@@ -46,11 +50,11 @@ li { margin: 0 }
 @media (orientation: portrait) {
   .title-card { inset: auto 8px 8px; width: auto; max-height: 62%; padding: 14px; gap: 10px; translate: none }
   h1 { font-size: 2.3rem }
-  h1 small { display: inline; font-size: 0.7em }
+  header svg { width: 68px }
   p { font-size: 0.9rem }
 }
 
 @media (max-height: 500px) {
   h1 { font-size: 2.3rem }
-  h1 small { display: inline }
+  header svg { width: 68px }
 }

@@ -1,4 +1,5 @@
 // The first screen, which explains the game and lists the kitchens.
+import ./chef { Head }
 import ./clock
 import ./controls { Side }
 import ./game
@@ -7,7 +8,10 @@ import ./saved
 
 pub view Title() {
   <section class="title-card paper">
-    <h1><small>"The Chef"</small>" Boils Over"</h1>
+    <header>
+      <Portrait/>
+      <h1><small>"The Chef"</small>" Boils Over"</h1>
+    </header>
     <p>
       "He flies on the steam from his ears, and only the sight of a ruined dish makes more. Land beside each one to save it, and reach the dining room calm. "
       <strong>"Every dish you fix is one less place to refuel."</strong>
@@ -26,6 +30,13 @@ pub view Title() {
       for level in Level.all { <li><KitchenButton level={level}/></li> }
     </ol>
   </section>
+}
+
+// This is the same chef who is flying behind the card, seen up close.
+view Portrait() {
+  <svg class="inked" viewBox="-50 -62 100 104" aria-hidden="true">
+    <Head pressure={game.shift.pressure} facing={:right} jets={game.jets}/>
+  </svg>
 }
 
 fn one_ear(key: Side) -> Str {
