@@ -1,9 +1,9 @@
 // The game in progress, and the loop that runs it.
 import extra/sortable
 import ./boiler { Jets }
-import ./camera { Camera }
 import ./controls
 import ./flight { ticks_per_second }
+import ./frames { seconds_between }
 import ./kitchen { Dish, Mistake }
 import ./levels { Level }
 import ./pilot { Pilot }
@@ -12,6 +12,7 @@ import ./routes
 import ./saved
 import ./shift { Shift }
 import ./sound { Speaker }
+import ./soundtrack
 import ./steam { Steam }
 
 // The shift stands still while the player is planning, so that's also the pause screen. The
@@ -21,7 +22,6 @@ pub type Screen = title | planning | flying | watching
 pub var screen = Screen.title
 pub var level = Level.bistro
 pub var shift = Shift(@level.kitchen())
-pub var camera = Camera.showing_all_of(@shift.kitchen)
 pub var steam = Steam()
 pub var plan: List<Mistake> = @shift.unfixed
 var pilot = Pilot(routes.route(@level))
@@ -35,6 +35,14 @@ pub live gaze = @shift.body.gaze()
 pub live in_sight = @shift.in_sight()
 pub live is_stranded = @shift.is_stranded()
 
+// A shift that has ended keeps its last jets, and a chef who has boiled over blows for show.
+pub live jets = match @shift.stance {
+  :standing | :flying => @shift.jets
+  :boiled_over => Jets { left: boiler.ear_flow, right: boiler.ear_flow }
+  :crashed(_) | :served => Jets {}
+}
+
+// What this flight would count for, if it were served now.
 pub live result = Best {
   ticks: min(@shift.ticks, records.longest_time),
   has_no_retries: @shift.retries == 0,
@@ -61,21 +69,6 @@ fn hand_to_pilot(behind: Screen) {
   @pilot = Pilot(routes.route(@level))
   @screen = behind
 }
-
-// A shift that has ended keeps its last jets, and a chef who has boiled over blows for show.
-pub live jets = match @shift.stance {
-  :standing | :flying => @shift.jets
-  :boiled_over => Jets { left: boiler.ear_flow, right: boiler.ear_flow }
-  :crashed(_) | :served => Jets {}
-}
-
-live is_audible = saved.settings.has_sound and @screen is :flying | :watching
-live open_ears = [@jets.left, @jets.right].count(flow => @is_audible and flow > 0)
-
-live is_whistling = @is_audible
-  and @shift.is_running()
-  and @shift.pressure == boiler.full
-  and not @in_sight.is_empty()
 
 pub fn fly() {
   Speaker.wake()
@@ -109,12 +102,6 @@ task pause_when_away {
   pause()
 }
 
-task sound_the_steam {
-  restart on @open_ears, @is_whistling
-
-  Speaker.set_steam(@open_ears, @is_whistling)
-}
-
 task repeat_title_flight {
   run while @screen == :title and not @shift.is_running()
 
@@ -126,7 +113,7 @@ fn tick() {
   is_player = @screen == :flying
   event = @shift.tick(if is_player { controls.ears } else { @pilot.choose_ears(@shift) })
   if is_player and event == :served { saved.add_result(@level, @result) }
-  if @is_audible and event != :nothing { Speaker.play(event) }
+  soundtrack.announce(event)
   @steam.tick(@shift.body, @jets)
 }
 
@@ -146,24 +133,4 @@ task play {
       ticks_due -= 1.0
     }
   }
-}
-
-task move_camera {
-  var last_frame = await Window.next_frame()
-  loop {
-    now = await Window.next_frame()
-    target = if @screen is :title | :planning {
-      Camera.showing_all_of(@layout)
-    } else {
-      Camera.following(@shift.body, @layout)
-    }
-
-    @camera = @camera.eased_toward(target, seconds_between(last_frame, now))
-    last_frame = now
-  }
-}
-
-// When the browser stalls, the game slows down, so that he doesn't crash unseen.
-fn seconds_between(earlier_frame: F64, later_frame: F64) -> F64 {
-  min(later_frame - earlier_frame, 100.0) / 1000.0
 }

@@ -1,18 +1,38 @@
 // The picture of the kitchen, from back to front.
 import ./blocks { BlockPatterns, BlockPicture }
+import ./camera { Camera }
 import ./chef { Chef }
 import ./dining_room { Carpet, DiningRoom }
+import ./frames { seconds_between }
 import ./game
 import ./glare { Beam, Glare }
 import ./map { Pin, PlanLine, RefuelingSpots }
 import ./scenery { BackWall, City }
 import ./station { Station }
 
+var camera = Camera.showing_all_of(game.layout)
+
+task move_camera {
+  var last_frame = await Window.next_frame()
+  loop {
+    now = await Window.next_frame()
+    @camera = @camera.eased_toward(camera_target(), seconds_between(last_frame, now))
+    last_frame = now
+  }
+}
+
+fn camera_target() -> Camera {
+  match game.screen {
+    :title | :planning => Camera.showing_all_of(game.layout)
+    :flying | :watching => Camera.following(game.shift.body, game.layout)
+  }
+}
+
 pub view Stage() {
   <div class="stage">
-    <svg viewBox={game.camera.view_box()} role="img" aria-label={game.level.title}>
+    <svg viewBox={@camera.view_box()} role="img" aria-label={game.level.title}>
       <defs><BlockPatterns/></defs>
-      <City camera_y={game.camera.y}/>
+      <City camera_y={@camera.y}/>
       <BackWall level={game.level}/>
       <DiningRoom layout={game.layout} mood={dining_room.mood_for(game.shift.stance)}/>
       if game.screen == :planning {
@@ -27,7 +47,7 @@ pub view Stage() {
         <Station mistake={mistake} is_ruined={game.unfixed.has(mistake)}/>
       }
       if game.screen == :planning {
-        scale = game.camera.label_scale()
+        scale = @camera.label_scale()
         <PlanLine scale={scale}/>
         for mistake in game.plan {
           <Pin mistake={mistake} scale={scale} height={75.0 + 15.0 * scale}/>
