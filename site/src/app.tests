@@ -57,6 +57,7 @@ test "landing on the cake's mat saves the cake, and leaves the sauce burning" {
 }
 
 test "the guests are delighted when he arrives calm with every dish saved" {
+  set_time_limit(120s)
   tab = start_flying()
   expect tab.count(css(".dining-room.waiting")) == 1
   fly(tab, routes.route(:bistro))

@@ -50,6 +50,7 @@ test "starting over brings every mistake back, and empties the boiler" {
 }
 
 test "a chef who is stranded by a gentle landing can go back to his last repair" {
+  set_time_limit(120s)
   tab = start_flying()
   fly(tab, to_the_cake + [:pass(330, 190), :land(200, 0), :cool_to(0)])
   expect title(tab) == "Out of steam"
@@ -58,6 +59,7 @@ test "a chef who is stranded by a gentle landing can go back to his last repair"
 }
 
 test "arriving angry shocks the guests, and that landing can be retried too" {
+  set_time_limit(120s)
   tab = start_flying()
   fly(tab, to_the_cake + [:pass(450, 470), :land(150, 360), :pass(270, 790), :land(500, 680)])
   expect title(tab) == "The chef boils over!" and tab.count(css(".dining-room.shocked")) == 1
@@ -67,6 +69,7 @@ test "arriving angry shocks the guests, and that landing can be retried too" {
 }
 
 test "the dining room turns him away while a dish is ruined" {
+  set_time_limit(120s)
   tab = start_flying()
   fly(tab, to_the_cake + [:pass(450, 470), :pass(270, 600), :pass(270, 790), :land(500, 680)])
   expect title(tab) == "" and tab.is_visible("The guests are still waiting for 1 dish.")

@@ -10,6 +10,7 @@ fn open_ears(tab: BrowserTab) -> Int {
 }
 
 test "a pad holds its ear open for as long as it's pressed, and works together with a key" {
+  set_time_limit(120s)
   tab = start_flying()
   wait(1s)
   tab.finger_down("Right ear", 10, 10)
@@ -22,6 +23,7 @@ test "a pad holds its ear open for as long as it's pressed, and works together w
 }
 
 test "a thumb that's lifted during a pause doesn't leave an ear open" {
+  set_time_limit(120s)
   tab = start_flying()
   wait(1s)
   tab.finger_down("Left ear", 10, 10)

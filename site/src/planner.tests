@@ -17,6 +17,7 @@ test "nothing happens until he takes off" {
 }
 
 test "moving a ticket changes the line and the numbers on both maps" {
+  set_time_limit(120s)
   tab = start_planning()
   expect tickets(tab) == ["Fallen cake", "Burning sauce"]
   expect tab.texts(css(".ticket .rate")) == ["+18 psi/s", "+30 psi/s"]

@@ -87,7 +87,11 @@ pub fn Shift.tick(edit self, ears: Ears) -> Event {
   }
 
   // A flight that ends badly never replaces the landing that he can go back to.
-  claim if result is not :landed | :repaired(_) { @last_landing == old @last_landing }
+  claim if @stance != :standing or result is not :landed | :repaired(_) {
+    @last_landing == old @last_landing
+  }
+
+  claim @last_repair == if result is :repaired(_) { @last_landing } else { old @last_repair }
   claim identical(@kitchen, old @kitchen)
 
   if not @is_running() { return :nothing }

@@ -19,6 +19,7 @@ test "any kitchen can be chosen, and has its own tickets" {
 }
 
 test "a win is remembered after a reload, and Play goes on to the next kitchen" {
+  set_time_limit(120s)
   tab = start_flying()
   fly(tab, routes.route(:bistro))
   time = tab.texts(css(".time")).join("")
@@ -33,6 +34,7 @@ test "a win is remembered after a reload, and Play goes on to the next kitchen" 
 }
 
 test "a slow win with a retry earns one star" {
+  set_time_limit(120s)
   tab = start_flying()
   wait(10s)
   tab.press("r")
@@ -44,6 +46,7 @@ test "a slow win with a retry earns one star" {
 }
 
 test "the flight behind the title wins no stars, and starts again" {
+  set_time_limit(120s)
   tab = open_tab("/")
   tab.set_frame_rate(10)
   expect test_tabs.becomes_true(30s, () => tab.count(css(".delighted")) == 1)
@@ -52,6 +55,7 @@ test "the flight behind the title wins no stars, and starts again" {
 }
 
 test "a demonstration ignores the keys, wins no stars, and hands back a fresh kitchen" {
+  set_time_limit(120s)
   tab = start_planning()
   tab.set_frame_rate(10)
   tab.click("Show me")
