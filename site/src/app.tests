@@ -62,6 +62,10 @@ test "the guests are delighted when he arrives calm with every dish saved" {
   expect tab.count(css(".dining-room.waiting")) == 1
   fly(tab, routes.route(:bistro))
   expect tab.count(css(".dining-room.delighted")) == 1
+
+  // The camera has followed him up, and shows from 310 to the roof's ridge at 1190.
+  wait(3s)
+  expect tab.attribute(css(".stage > svg"), "viewBox") == "-50 -1190.0 900 880.0"
 }
 
 test "no amount of clicking about breaks the page" {

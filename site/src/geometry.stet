@@ -66,6 +66,7 @@ proof fn lies_between_corners(rect: Rect, from: Point, to: Point, step: Int, ste
         <= max(dx * (rect.bottom - from.y), dx * (rect.top - from.y))
   }
 
+  // The same argument is made once for each axis.
   if rect.holds_step(from, to, step, steps) {
     scaling_keeps_between(rect.bottom - from.y, rect.top - from.y, dy * step, steps, dx)
     scaling_keeps_between(rect.left - from.x, rect.right - from.x, dx * step, steps, dy)

@@ -13,10 +13,10 @@ pub table Material | stops_chef: Bool | stops_sight: Bool {
 pub data Block { material: Material, rect: Rect }
 
 // `anger` is the pressure that the sight of such a mistake adds in each tick.
-pub table Severity | rank: Int | anger: Int | label: Str {
-  slip             | 1         | 10         | "Slip"
-  blunder          | 2         | 18         | "Blunder"
-  disaster         | 3         | 30         | "Disaster"
+pub table Severity | rank: Int | anger: Int {
+  slip             | 1         | 10
+  blunder          | 2         | 18
+  disaster         | 3         | 30
 }
 
 // Every mistake adds pressure, and a worse one adds more.

@@ -48,6 +48,7 @@ test "a pause holds him in mid-air, and shows what's left to do" {
   wait(2s)
   expect chef_pose(tab) == pose
   expect tickets(tab) == ["Perfect cake", "Burning sauce"]
+  expect (plan_line(tab) else "").split(' ').list()[1..] == ["130,-384", "590,-704"]
   expect tab.texts(css(".pin")) == ["✓", "2"] and tab.count(css(".refueling")) == 1
   tab.click("Resume")
   expect tab.texts(css(".time")) == time
@@ -76,4 +77,11 @@ test "the sound can be turned off, and stays off" {
   tab.click("Take off")
   hold(tab, ["left", "right"], 2s)
   expect Speaker.play.calls.is_empty() and Speaker.set_steam.calls.all(it => it.args.open_ears == 0)
+}
+
+test "the small map shows where he is, and where each dish is" {
+  tab = start_flying()
+  expect ["cx", "cy"].map(name => tab.attribute(css(".you"), name) else "") == ["140", "-36"]
+  expect tab.attribute(css(".pin[data-dish=sauce]"), "transform")
+    == "translate(130 -418) scale(3.6)"
 }
