@@ -1,5 +1,6 @@
 import ./geometry { Rect }
 import ./kitchen { Block, Dish, Floor }
+import ./levels { Level }
 
 const both = Ears { left: true, right: true }
 
@@ -111,4 +112,46 @@ test "the dining room is just a floor while a dish is still ruined" {
   var shift = open_floor([mistake_at(:toast, 900)], dining_from: 0)
   shift.hold(Ears {}, 60)
   expect shift.hop() == :landed and shift.pressure <= calm
+}
+
+// He's let go with his middle at x, and his feet just above the height y.
+fn dropped(level: Level, x: F64, y: Int, pressure: Pressure, unfixed: List<Mistake> = []) -> Shift {
+  body = Body { x, y: F64(y) + flight.half_height + 0.1 }
+  Shift { ..Shift(level.kitchen()), unfixed, body, stance: :flying, pressure }
+}
+
+// This is long enough for him to land on a floor that's just below, or to drop past it.
+fn Shift.fall(edit self) { @hold(Ears {}, 6) }
+
+test "dinner is served on the near edge of every dining room" {
+  (level, x, psi) = each(
+    (Level.bistro, 379.0, 12),
+    (Level.brasserie, 434.0, 22),
+    (Level.patisserie, 443.0, 8),
+    (Level.cellar, 362.0, 22),
+    (Level.hotel, 359.0, 25),
+  )
+  var shift = dropped(level, x, level.kitchen().dining_room.y, psi * boiler.units_per_psi)
+  shift.fall()
+  expect shift.stance == :served
+}
+
+test "coming down too fast on the dining room's edge is a crash" {
+  var shift = dropped(:bistro, 379.0, 680, calm)
+  shift.body.speed_y = -400.0
+  shift.fall()
+  expect shift.stance == :crashed(:too_fast)
+}
+
+test "a chef who comes down beyond the dining room's edge goes on falling" {
+  var shift = dropped(:bistro, 350.0, 680, calm)
+  shift.hold(Ears {}, 60)
+  expect shift.stance == :flying and shift.body.feet().y < 650
+}
+
+test "the cake isn't saved until his middle is over its mat, which begins at 470" {
+  (x, ruined) = each((463.0, 2), (469.0, 2), (470.0, 1))
+  var shift = dropped(:bistro, x, 70, calm, unfixed: Level.bistro.kitchen().mistakes)
+  shift.fall()
+  expect shift.stance == :standing and shift.unfixed.size == ruined
 }
