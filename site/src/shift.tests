@@ -1,3 +1,4 @@
+import ./coach
 import ./geometry { Rect }
 import ./kitchen { Block, Dish, Floor }
 import ./levels { Level }
@@ -154,4 +155,54 @@ test "the cake isn't saved until his middle is over its mat, which begins at 470
   var shift = dropped(:bistro, x, 70, calm, unfixed: Level.bistro.kitchen().mistakes)
   shift.fall()
   expect shift.stance == :standing and shift.unfixed.size == ruined
+}
+
+// Each x at which he'd fit just above this block, a quarter of a unit apart. They run well past its
+// ends, so that it's for the flight to say where it holds him up.
+fn places_over(rect: Rect, layout: Kitchen) -> List<F64> {
+  y = F64(rect.top) + flight.half_height + 0.1
+  var places = List<F64>()
+  for quarters in 4 * max(rect.left - 60, 0)..=4 * min(rect.right + 60, kitchen.width) {
+    x = F64(quarters) / 4.0
+    if y < F64(layout.height) and flight.obstacle(x, y, layout.blocks) is none { places.push(x) }
+  }
+
+  places
+}
+
+test "he's in the dining room wherever its floor holds him up, and nowhere else" {
+  set_time_limit(120s)
+  (level, leftmost, rightmost) = each(
+    (Level.bistro, 356, 776),
+    (Level.brasserie, 24, 444),
+    (Level.patisserie, 24, 444),
+    (Level.cellar, 356, 776),
+    (Level.hotel, 356, 776),
+  )
+  layout = level.kitchen()
+
+  // Only the dining room's floor is at this height, so the height tells what he has landed on.
+  room_y = layout.dining_room.y
+  expect layout.blocks.count(block => block.rect.top == room_y) == 1
+
+  var stood_at = List<Int>()
+  for block in layout.blocks {
+    y = block.rect.top
+    for x in places_over(block.rect, layout) {
+      var serene = dropped(level, x, y, calm), angry = dropped(level, x, y, calm + 1)
+      var early = dropped(level, x, y, calm, unfixed: [layout.mistakes[0]])
+      serene.fall()
+      angry.fall()
+      early.fall()
+      is_in_room = early.stance == :standing and early.body.feet().y == room_y
+      if is_in_room { stood_at.push(early.body.feet().x) }
+
+      expect early.is_running()
+      expect serene.stance == if is_in_room { :served } else { early.stance }
+      expect angry.stance == if is_in_room { :boiled_over } else { early.stance }
+      expect (coach.advice(early) == "The guests are still waiting for 1 dish.") == is_in_room
+    }
+  }
+
+  expect stood_at.min() == leftmost and stood_at.max() == rightmost
 }
