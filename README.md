@@ -46,7 +46,8 @@ The proofs are about the rules' code, for calls that return. They say nothing of
   his last landing, with the pressure that he landed with, and that neither a crash nor boiling over
   replaces that landing.
 - **He has to arrive calm, with every dish saved.** It's proved that a landing wins just when it's
-  in the dining room, at 25 psi or less, with no mistake left.
+  in the dining room, at 25 psi or less, with no mistake left. That the room ends just where its
+  floor stops holding him up is only tested, by dropping him all along every block of each kitchen.
 - **A record never gets worse.** That's proved of adding a result. Saving it is only tested.
 
 These are only tested: how he flies and that he stays out of walls, that the beam is drawn over what
@@ -59,6 +60,10 @@ and not with people.
 
 - He looks the way that he's drifting, his view tips as he leans, and it has no limit of distance.
   He sees through glass but can't pass it, and he passes through laundry but can't see through it.
+- The dining room ends at the farthest place where he can stand on its floor. He's 48 units wide, so
+  that's with his middle 24 past the end of the carpet.
+- A mat ends where it's drawn, 80 units to each side of its dish. A landing saves the dish only when
+  his middle is over the mat.
 - A full boiler just stays full. He boils over only by meeting the guests angry.
 - A retry never undoes a repair, so a bad order can't be mended except by starting over. A gentle
   landing in a hopeless place can, since he may also go back to his last repair.

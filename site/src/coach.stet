@@ -1,5 +1,6 @@
 // The line of advice that's shown while he flies.
 import ./boiler
+import ./flight
 import ./shift { Shift }
 
 pub fn advice(shift: Shift) -> Text {
@@ -20,7 +21,7 @@ fn advice_for_arrival(shift: Shift) -> Text {
 }
 
 fn advice_on_the_ground(shift: Shift) -> Text {
-  if shift.kitchen.dining_room.has(shift.body.feet()) {
+  if flight.stands_on(shift.kitchen.dining_room, shift.body.feet()) {
     return "The guests are still waiting for {shift.unfixed.size.with_noun("dish", "dishes")}."
   }
 

@@ -2,7 +2,7 @@
 import math { pi, tau }
 import ./boiler { Ears, Jets }
 import ./geometry { Point, Rect }
-import ./kitchen { Block }
+import ./kitchen { Block, Floor }
 import ./sight { Gaze }
 
 pub const ticks_per_second = 120
@@ -151,6 +151,12 @@ fn Body.touch_down(self, floor: Rect) -> Motion {
   spot = Point { x: point_near(@x, @y).x, y: floor.top }
   contact: Contact = if @landing_fault() is some(fault) { :crash(fault) } else { :landing(spot) }
   Motion { body: Body.standing_at(spot, @facing), contact }
+}
+
+// Whether this floor holds him up when his feet are at that spot. Any part of his box is enough. A
+// landing is rounded to a whole unit, so he can end up a full half_width past the floor's end.
+pub fn stands_on(floor: Floor, spot: Point) -> Bool {
+  spot.y == floor.y and F64(floor.left) - half_width <= F64(spot.x) <= F64(floor.right) + half_width
 }
 
 // The solid block that he would be inside, if his middle were here.

@@ -45,11 +45,12 @@ pub fn Mistake.center(self) -> Point { Point { x: @place.x, y: @place.y + 24 } }
 // A stretch of floor or counter, at the height `y`.
 pub data Floor { left: Int, right: Int, y: Int }
 
+// Whether his middle is over this stretch. He can stand farther out: see flight.stands_on.
 pub fn Floor.has(self, spot: Point) -> Bool { spot.y == @y and @left <= spot.x <= @right }
 
 const reach = 80
 
-// The chef is beside a mistake when his feet are on its mat.
+// The chef is beside a mistake when he stands with his middle over its mat.
 pub fn Mistake.mat(self) -> Floor {
   Floor { left: @place.x - reach, right: @place.x + reach, y: @place.y }
 }

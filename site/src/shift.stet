@@ -128,14 +128,15 @@ fn Shift.fly(edit self) -> Event {
 }
 
 fn Shift.land(edit self, spot: Point) -> Event {
-  spec has_arrived = (old @unfixed).is_empty() and (old @kitchen).dining_room.has(spot)
+  spec has_arrived =
+    (old @unfixed).is_empty() and flight.stands_on((old @kitchen).dining_room, spot)
   claim (result is :repaired(_)) == old @unfixed.any(mistake => mistake.mat().has(spot))
   claim (@stance == :served) == (has_arrived and @pressure <= calm)
   claim if not has_arrived {
     @last_landing == Landing { spot, facing: @body.facing, pressure: @pressure }
   }
 
-  if @unfixed.is_empty() and @kitchen.dining_room.has(spot) { return @greet_guests() }
+  if @unfixed.is_empty() and flight.stands_on(@kitchen.dining_room, spot) { return @greet_guests() }
   @stance = :standing
   @last_landing = Landing { spot, facing: @body.facing, pressure: @pressure }
   index = @unfixed.find_where(mistake => mistake.mat().has(spot)) else return :landed
