@@ -46,8 +46,10 @@ The proofs are about the rules' code, for calls that return. They say nothing of
   his last landing, with the pressure that he landed with, and that neither a crash nor boiling over
   replaces that landing.
 - **He has to arrive calm, with every dish saved.** It's proved that a landing wins just when it's
-  in the dining room, at 25 psi or less, with no mistake left. That the room ends just where its
-  floor stops holding him up is only tested, by dropping him all along every block of each kitchen.
+  in the dining room, at 25 psi or less, with no mistake left, that the same landing above 25 psi
+  boils him over, and that no other tick does either. It's also proved that wherever a floor stops
+  his fall, he counts as standing on it. That each kitchen's dining room is just what its floor
+  holds up, and no more, is only tested, by dropping him all along every block.
 - **A record never gets worse.** That's proved of adding a result. Saving it is only tested.
 
 These are only tested: how he flies and that he stays out of walls, that the beam is drawn over what

@@ -159,6 +159,36 @@ pub fn stands_on(floor: Floor, spot: Point) -> Bool {
   spot.y == floor.y and F64(floor.left) - half_width <= F64(spot.x) <= F64(floor.right) + half_width
 }
 
+// Wherever a block stops his fall, he stands on its top. Floats are only exact up to a point, so
+// this is about blocks within a million units, which is far outside any kitchen.
+pub proof fn stands_on_what_stops_him(body: Body, y: F64, blocks: [Block]) {
+  claim if obstacle(body.x, y, blocks) is some(rect)
+      and -1_000_000 <= rect.left <= rect.right <= 1_000_000
+      and body.touch_down(rect).contact is :landing(spot) {
+    stands_on(Floor { left: rect.left, right: rect.right, y: rect.top }, spot)
+  }
+
+  if obstacle(body.x, y, blocks) is some(rect)
+      and -1_000_000 <= rect.left <= rect.right <= 1_000_000 {
+    prove F64(rect.left) - half_width < body.x < F64(rect.right) + half_width
+    rounding_stays_between(body.x, rect.left, rect.right)
+  }
+}
+
+proof fn rounding_stays_between(x: F64, left: Int, right: Int) {
+  require -1_000_000 <= left <= right <= 1_000_000
+  require F64(left) - half_width < x < F64(right) + half_width
+
+  spec whole = x.round().to_int_clamped()
+  claim F64(left) - half_width <= F64(whole) <= F64(right) + half_width
+
+  prove F64(left) - half_width == F64(left - 24)
+  prove F64(right) + half_width == F64(right + 24)
+  prove F64(whole) == x.round()
+  prove left - 24 <= whole
+  prove whole <= right + 24
+}
+
 // The solid block that he would be inside, if his middle were here.
 pub fn obstacle(x: F64, y: F64, blocks: [Block]) -> Rect? {
   for block in blocks {

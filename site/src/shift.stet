@@ -80,6 +80,13 @@ pub fn Shift.tick(edit self, ears: Ears) -> Event {
       and (result is :repaired(_)) == (old @unfixed).any(it => it.mat().has(@last_landing.spot))
   }
 
+  // He only meets the guests by a gentle landing on their floor, with every dish saved.
+  claim if old @is_running() and @stance is :served | :boiled_over {
+    (old @body).pushed_by(@jets).coast(@kitchen.blocks).contact is :landing(spot)
+      and flight.stands_on(@kitchen.dining_room, spot)
+      and (old @unfixed).is_empty()
+  }
+
   // With an empty boiler he stays on the ground, or else he just falls.
   claim if old @pressure == 0 and old @stance == :standing { @stance == :standing }
   claim if old @pressure == 0 and old @stance == :flying {
@@ -132,6 +139,7 @@ fn Shift.land(edit self, spot: Point) -> Event {
     (old @unfixed).is_empty() and flight.stands_on((old @kitchen).dining_room, spot)
   claim (result is :repaired(_)) == old @unfixed.any(mistake => mistake.mat().has(spot))
   claim (@stance == :served) == (has_arrived and @pressure <= calm)
+  claim (@stance == :boiled_over) == (has_arrived and @pressure > calm)
   claim if not has_arrived {
     @last_landing == Landing { spot, facing: @body.facing, pressure: @pressure }
   }
