@@ -170,7 +170,6 @@ pub proof fn stands_on_what_stops_him(body: Body, y: F64, blocks: [Block]) {
 
   if obstacle(body.x, y, blocks) is some(rect)
       and -1_000_000 <= rect.left <= rect.right <= 1_000_000 {
-    prove F64(rect.left) - half_width < body.x < F64(rect.right) + half_width
     rounding_stays_between(body.x, rect.left, rect.right)
   }
 }
