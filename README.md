@@ -63,7 +63,7 @@ and not with people.
 - He looks the way that he's drifting, his view tips as he leans, and it has no limit of distance.
   He sees through glass but can't pass it, and he passes through laundry but can't see through it.
 - The dining room ends at the farthest place where he can stand on its floor. He's 48 units wide, so
-  that's with his middle 24 past the end of the carpet.
+  that's with his middle 24 past the carpet's open end.
 - A mat ends where it's drawn, 80 units to each side of its dish. A landing saves the dish only when
   his middle is over the mat.
 - A full boiler just stays full. He boils over only by meeting the guests angry.
