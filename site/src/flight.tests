@@ -35,6 +35,23 @@ test "one ear spins him away from itself, and he looks where he's going" {
   expect leftward.gaze().direction.x < 0 and leftward.gaze().direction.y < 0
 }
 
+test "at any lean, his view runs 45 degrees to each side of where his nose points" {
+  for facing in Facing.all {
+    for lean in -180..180 by 5 {
+      gaze = Body { x: 300.0, y: 500.0, lean: F64(lean) * pi / 180.0, facing }.gaze()
+      expect gaze.eye == Point { x: 300, y: 500 }
+
+      // Like the lean, these bearings are in degrees clockwise from straight up.
+      nose = lean + if facing == :right { 90 } else { -90 }
+      for off in [-135, -90, -46, -44, 0, 44, 46, 90, 135, 180] {
+        angle = F64(nose + off) * pi / 180.0
+        target = point_near(300.0 + 700.0 * angle.sin(), 500.0 + 700.0 * angle.cos())
+        expect gaze.faces(target) == (off.abs() < 45)
+      }
+    }
+  }
+}
+
 test "left alone, he rights himself" {
   expect fly(Body { x: 0.0, y: 0.0, lean: 2.0 }, Jets {}, 360, []).body.lean.abs() < 0.1
 }

@@ -46,11 +46,17 @@ pub fn Shift.new(kitchen: Kitchen) -> Shift {
 pub fn Shift.is_running(self) -> Bool { @stance is :standing | :flying }
 
 pub fn Shift.in_sight(self) -> List<Mistake> {
+  claim result == @unfixed.filter(mistake => @body.gaze().sees(mistake, @kitchen.blocks))
+
   gaze = @body.gaze()
   @unfixed.filter(mistake => gaze.sees(mistake, @kitchen.blocks))
 }
 
-pub fn Shift.anger(self) -> Int { @body.gaze().anger(@unfixed, @kitchen.blocks) }
+pub fn Shift.anger(self) -> Int {
+  claim result == @in_sight().sum(mistake => mistake.dish.severity.anger)
+
+  @body.gaze().anger(@unfixed, @kitchen.blocks)
+}
 
 pub fn Shift.tick(edit self, ears: Ears) -> Event {
   claim if not old @is_running() { identical(self, old self) }
@@ -63,6 +69,11 @@ pub fn Shift.tick(edit self, ears: Ears) -> Event {
 
   claim if @pressure > old @pressure {
     @unfixed.any(mistake => @body.gaze().sees(mistake, @kitchen.blocks))
+  }
+
+  // Glaring at a mistake with his ears shut never fails to refuel him.
+  claim if old @is_running() and ears == Ears {} and old @pressure < full {
+    (@pressure > old @pressure) == @unfixed.any(it => @body.gaze().sees(it, @kitchen.blocks))
   }
 
   // A repair takes away just the dish that he landed beside, and nothing else changes the list.
