@@ -52,6 +52,10 @@ const reach = 80
 
 // The chef is beside a mistake when he stands with his middle over its mat.
 pub fn Mistake.mat(self) -> Floor {
+  claim every spot: Point {
+    result.has(spot) == (spot.y == @place.y and (spot.x - @place.x).abs() <= 80)
+  }
+
   Floor { left: @place.x - reach, right: @place.x + reach, y: @place.y }
 }
 

@@ -59,12 +59,19 @@ pub fn Shift.anger(self) -> Int {
 }
 
 pub fn Shift.tick(edit self, ears: Ears) -> Event {
-  claim if not old @is_running() { identical(self, old self) }
+  spec jets = boiler.release(old @pressure, ears)
+  spec is_aloft = old @stance == :flying or (old @stance == :standing and flight.lifts_off(jets))
+  spec motion = (old @body).pushed_by(jets).coast((old @kitchen).blocks)
+  spec has_arrived = is_aloft
+    and (old @unfixed).is_empty()
+    and motion.contact is :landing(spot)
+    and flight.stands_on((old @kitchen).dining_room, spot)
+
+  claim if not old @is_running() { identical(self, old self) and result == :nothing }
 
   // His pressure falls by what his ears let out, and rises by what he sees, and that's all.
   claim if old @is_running() {
-    @jets == boiler.release(old @pressure, ears)
-      and @pressure == min(full, old @pressure - @jets.total() + @anger())
+    @jets == jets and @pressure == min(full, old @pressure - @jets.total() + @anger())
   }
 
   claim if @pressure > old @pressure {
@@ -85,17 +92,34 @@ pub fn Shift.tick(edit self, ears: Ears) -> Event {
   }
 
   // Every landing is remembered as it was, and one that's beside a mistake is always a repair.
-  claim if old @stance == :flying and @stance == :standing {
+  claim if is_aloft and @stance == :standing {
     identical(@body, Body.standing_at(@last_landing.spot, @last_landing.facing))
       and @last_landing.pressure == old @pressure - @jets.total()
       and (result is :repaired(_)) == (old @unfixed).any(it => it.mat().has(@last_landing.spot))
   }
 
-  // He only meets the guests by a gentle landing on their floor, with every dish saved.
-  claim if old @is_running() and @stance is :served | :boiled_over {
-    (old @body).pushed_by(@jets).coast(@kitchen.blocks).contact is :landing(spot)
-      and flight.stands_on(@kitchen.dining_room, spot)
-      and (old @unfixed).is_empty()
+  // A gentle landing on the guests' floor with every dish saved ends the shift, and his gauge says
+  // how. Nothing else serves dinner or boils him over.
+  claim (result == :served) == (has_arrived and boiler.psi(@pressure) <= 25)
+  claim (result == :boiled_over) == (has_arrived and boiler.psi(@pressure) > 25)
+  claim if old @is_running() {
+    (@stance == :served) == (result == :served)
+      and (@stance == :boiled_over) == (result == :boiled_over)
+  }
+
+  // Anywhere else, it's the flight that says whether he's still up, has landed or has crashed.
+  claim if is_aloft { identical(@body, motion.body) }
+  claim if is_aloft and not has_arrived {
+    match motion.contact {
+      :clear | :bump => @stance == :flying
+      :landing(spot) => @stance == :standing and @last_landing.spot == spot
+      :crash(fault) => @stance == :crashed(fault)
+    }
+  }
+
+  // Until he lifts off, he can only turn round.
+  claim if old @stance == :standing and not is_aloft {
+    result == :nothing and @stance == :standing and identical(@body, (old @body).turned_by(ears))
   }
 
   // With an empty boiler he stays on the ground, or else he just falls.
