@@ -29,6 +29,10 @@ pub fn release(pressure: Pressure, ears: Ears) -> Jets {
   claim if pressure >= 2 * ear_flow and ears.left { result.left == ear_flow }
   claim if pressure >= 2 * ear_flow and ears.right { result.right == ear_flow }
 
+  // When there isn't, he can still use the last of it.
+  claim if ears.left != ears.right { result.total() == min(pressure, ear_flow) }
+  claim if ears.left and ears.right { result.total() == min(pressure, 2 * ear_flow) }
+
   // Running dry with both ears open doesn't throw him into a spin.
   claim if ears.left and ears.right { (result.left - result.right).abs() <= 1 }
 

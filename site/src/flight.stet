@@ -97,6 +97,26 @@ pub data Motion { body: Body, contact: Contact }
 
 // One tick of falling, drifting and hitting things.
 pub fn Body.coast(self, blocks: [Block]) -> Motion {
+  spec falling = @pulled()
+  spec is_too_hard = falling.speed_y < -safe_speed or falling.lean.abs() > safe_lean
+
+  // Meeting a floor is a crash if he's too fast or too tilted, and otherwise it's a landing.
+  claim if result.contact is :landing(_) { falling.speed_y < 0.0 and not is_too_hard }
+  claim if result.contact is :crash(_) { falling.speed_y < 0.0 and is_too_hard }
+
+  // He lands on top of something solid, and never flies into it.
+  claim if result.contact is :landing(spot) {
+    blocks.any(block => block.material != :laundry and block.rect.top == spot.y)
+  }
+
+  claim if result.contact is :clear | :bump and obstacle(@x, @y, blocks) is none {
+    obstacle(result.body.x, result.body.y, blocks) is none
+  }
+
+  // Without steam, nothing speeds his climb or his drift. No flight comes near these limits.
+  claim if @speed_y.abs() <= 1e6 { result.body.speed_y <= max(@speed_y - 3.9, 0.0) }
+  claim if @speed_x.abs() <= 1e6 { result.body.speed_x.abs() <= @speed_x.abs() + 1e-6 }
+
   var body = @pulled()
   var contact = Contact.clear
 
@@ -190,6 +210,13 @@ proof fn rounding_stays_between(x: F64, left: Int, right: Int) {
 
 // The solid block that he would be inside, if his middle were here.
 pub fn obstacle(x: F64, y: F64, blocks: [Block]) -> Rect? {
+  claim (result is none)
+    == every block in blocks { block.material == :laundry or not overlaps(x, y, block.rect) }
+
+  claim if result is some(rect) {
+    overlaps(x, y, rect) and blocks.any(block => block.material != :laundry and block.rect == rect)
+  }
+
   for block in blocks {
     rect = block.rect
     if block.material.stops_chef
@@ -200,4 +227,11 @@ pub fn obstacle(x: F64, y: F64, blocks: [Block]) -> Rect? {
   }
 
   none
+}
+
+spec fn overlaps(x: F64, y: F64, rect: Rect) -> Bool {
+  x > F64(rect.left) - half_width
+    and x < F64(rect.right) + half_width
+    and y > F64(rect.bottom) - half_height
+    and y < F64(rect.top) + half_height
 }

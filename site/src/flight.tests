@@ -64,6 +64,12 @@ test "a short drop is a landing, and a long or a crooked one is a crash" {
     == :crash(:too_tilted)
 }
 
+test "he may land at up to 310 units a second, and lean up to 0.8 radians either way" {
+  expect Body { x: 0.0, y: 36.0, speed_y: -310.0, lean: each(-0.8, 0.8) }.landing_fault() is none
+  expect Body { x: 0.0, y: 36.0, speed_y: -310.1 }.landing_fault() == :too_fast
+  expect Body { x: 0.0, y: 36.0, lean: each(-0.81, 0.81) }.landing_fault() == :too_tilted
+}
+
 test "he bounces off anything but laundry" (material: Material) {
   motion =
     fly(Body { x: 0.0, y: 900.0, speed_x: 400.0 }, Jets {}, 60, [block(material, 60, 70, 0, 2000)])

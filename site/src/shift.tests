@@ -206,3 +206,30 @@ test "he's in the dining room wherever its floor holds him up, and nowhere else"
 
   expect stood_at.min() == leftmost and stood_at.max() == rightmost
 }
+
+type Move = hold(Ears, u8) | lift(u8) | retry | return_to_repair
+
+test "in any kitchen, no flight, landing, crash or retry puts him in a wall or outside" (
+  level: Level,
+  moves: List<Move>,
+) {
+  var shift = Shift(level.kitchen())
+  for move in moves {
+    // Most flights would be short if he had to find his own steam.
+    if shift.is_running() { shift.pressure = full }
+    (ears, ticks) = match move {
+      :hold(held, count) => (held, Int(count))
+      :lift(count) => (both, Int(count))
+      :retry | :return_to_repair => (Ears {}, 1)
+    }
+
+    if move == :retry { shift.retry_landing() }
+    if move == :return_to_repair { shift.return_to_repair() }
+    for _ in 0..ticks {
+      _ = shift.tick(ears)
+      (x, y) = (shift.body.x, shift.body.y)
+      expect flight.obstacle(x, y, shift.kitchen.blocks) is none
+      expect 24.0 <= x <= 776.0 and 36.0 <= y <= F64(shift.kitchen.height - 36)
+    }
+  }
+}
