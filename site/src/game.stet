@@ -7,7 +7,7 @@ import ./frames { seconds_between }
 import ./kitchen { Dish, Mistake }
 import ./levels { Level }
 import ./pilot { Pilot }
-import ./records { Best }
+import ./records
 import ./routes
 import ./saved
 import ./shift { Shift }
@@ -42,11 +42,7 @@ pub live jets = match @shift.stance {
   :crashed(_) | :served => Jets {}
 }
 
-// What this flight would count for, if it were served now.
-pub live result = Best {
-  ticks: min(@shift.ticks, records.longest_time),
-  has_no_retries: @shift.retries == 0,
-}
+pub live result = records.result_of(@shift)
 
 pub fn open(chosen: Level) {
   @level = chosen

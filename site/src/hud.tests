@@ -45,3 +45,11 @@ test "the advice follows what he's doing, and the clock and the count keep up" {
   expect tab.is_visible("Full boiler! Hold both ears open to lift off.")
   expect tab.texts(css("dd")) == ["0 of 2", "0:07.0"]
 }
+
+test "the clock and the boiler keep the same time on a slow screen and a fast one" {
+  tab = helpers.start_planning()
+  tab.set_frame_rate(each(10, 30, 60, 144))
+  tab.click("Take off")
+  wait(4s)
+  expect tab.texts(css(".time")) == ["0:04.0"] and psi_shown(tab) == 72
+}

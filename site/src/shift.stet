@@ -27,11 +27,40 @@ pub type Shift {
 }
   // Dinner is only ever served by a calm chef who has saved every dish.
   claim if @stance == :served { @unfixed.is_empty() and @pressure <= calm }
+  claim @ticks >= 0 and @retries >= 0
+  // These two also bind any method that's added later. Whatever happens to him costs one tick or
+  // one retry, so there's no way to go back or get ahead for free.
+  claim every pub method {
+    identical(self, old self)
+      or (@ticks == old @ticks + 1 and @retries == old @retries)
+      or (@ticks == old @ticks and @retries == old @retries + 1)
+  }
+  claim every pub method { @continues(old self) }
+
+// Whether this could be the same attempt as `earlier`, some time on. No mistake has come back, and
+// neither count has gone down.
+pub spec fn Shift.continues(self, earlier: Shift) -> Bool {
+  identical(@kitchen, earlier.kitchen)
+    and every mistake in @unfixed { earlier.unfixed.has(mistake) }
+    and @ticks >= earlier.ticks
+    and @retries >= earlier.retries
+}
+
+// Whether nothing has happened yet in this kitchen.
+pub spec fn Shift.is_fresh(self, kitchen: Kitchen) -> Bool {
+  identical(@kitchen, kitchen)
+    and @unfixed == kitchen.mistakes
+    and @is_back_at(Landing { spot: kitchen.start, facing: :right, pressure: 0 })
+    and @last_repair == @last_landing
+    and @ticks == 0
+    and @retries == 0
+}
 
 // He starts with an empty boiler, so all the steam that he ever has comes from mistakes.
 pub fn Shift.new(kitchen: Kitchen) -> Shift {
   claim result.pressure == 0 and result.last_landing.pressure == 0
   claim result.unfixed == kitchen.mistakes and result.stance == :standing
+  claim result.is_fresh(kitchen)
 
   start = Landing { spot: kitchen.start, facing: :right, pressure: 0 }
   Shift {
@@ -68,6 +97,10 @@ pub fn Shift.tick(edit self, ears: Ears) -> Event {
     and flight.stands_on((old @kitchen).dining_room, spot)
 
   claim if not old @is_running() { identical(self, old self) and result == :nothing }
+
+  // The clock counts every tick until the flight is over, on the ground as well as in the air.
+  claim if old @is_running() { @ticks == old @ticks + 1 }
+  claim @retries == old @retries
 
   // His pressure falls by what his ears let out, and rises by what he sees, and that's all.
   claim if old @is_running() {
@@ -198,6 +231,8 @@ fn Shift.greet_guests(edit self) -> Event {
 // This works whatever has happened, and however often it has been used.
 pub fn Shift.retry_landing(edit self) {
   claim @is_back_at(old @last_landing) and @unfixed == old @unfixed
+  claim @retries == old @retries + 1 and @ticks == old @ticks
+  claim @last_repair == old @last_repair
 
   @stance = :standing
   @body = Body.standing_at(@last_landing.spot, @last_landing.facing)
@@ -209,6 +244,8 @@ pub fn Shift.retry_landing(edit self) {
 // A gentle landing can still leave him stuck, so he may also go back to where he last saved a dish.
 pub fn Shift.return_to_repair(edit self) {
   claim @is_back_at(old @last_repair) and @unfixed == old @unfixed
+  claim @retries == old @retries + 1 and @ticks == old @ticks
+  claim @last_repair == old @last_repair
 
   @last_landing = @last_repair
   @retry_landing()

@@ -45,6 +45,19 @@ test "a slow win with a retry earns one star" {
   expect stars(tab)[0] == "★☆☆"
 }
 
+test "a retry costs its own star, and a long pause doesn't cost the one for par" {
+  set_time_limit(120s)
+  tab = start_flying()
+  tab.click("Retry")
+  tab.press("p")
+  wait(31s)
+  tab.press("p")
+  fly(tab, routes.route(:bistro))
+  expect tab.texts(css(".awards .star")) == ["★", "★", "☆"]
+  tab.reload()
+  expect stars(tab)[0] == "★★☆"
+}
+
 test "the flight behind the title wins no stars, and starts again" {
   set_time_limit(120s)
   tab = open_tab("/")
