@@ -21,7 +21,7 @@ fn hear_key(event: KeyEvent) {
       (:flying, "r") => game.retry_landing()
       (:flying, "p" | "escape") => game.pause()
       (:planning, "p") => game.fly()
-      (:watching, "escape") => game.start_over()
+      (:watching, "escape") => game.stop_watching()
       else => return
     }
   }

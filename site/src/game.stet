@@ -6,29 +6,23 @@ import ./flight { ticks_per_second }
 import ./frames { seconds_between }
 import ./kitchen { Dish, Mistake }
 import ./levels { Level }
-import ./pilot { Pilot }
 import ./records
-import ./routes
 import ./saved
-import ./shift { Shift }
+import ./session { Session }
 import ./sound { Speaker }
 import ./soundtrack
 import ./steam { Steam }
 
-// The shift stands still while the player is planning, so that's also the pause screen. The
-// autopilot flies behind the title, and while the player is watching.
-pub type Screen = title | planning | flying | watching
-
-pub var screen = Screen.title
-pub var level = Level.bistro
-pub var shift = Shift(@level.kitchen())
+var session = Session()
 pub var steam = Steam()
-pub var plan: List<Mistake> = @shift.unfixed
-var pilot = Pilot(routes.route(@level))
+pub var plan: List<Mistake> = @session.shift.unfixed
 
 // The dish whose ticket is under the pointer.
 pub var spotlight: Dish? = none
 
+pub live screen = @session.screen
+pub live level = @session.level
+pub live shift = @session.shift
 pub live layout = @level.kitchen()
 pub live unfixed = @shift.unfixed
 pub live gaze = @shift.body.gaze()
@@ -45,44 +39,46 @@ pub live jets = match @shift.stance {
 pub live result = records.result_of(@shift)
 
 pub fn open(chosen: Level) {
-  @level = chosen
+  @session.open(chosen)
   @plan = @layout.mistakes
-  start_over()
+  clear_stage()
+}
+
+// The plan is kept, since the player may only want to fly it better.
+pub fn start_over() {
+  @session.open(@level)
+  clear_stage()
+}
+
+fn clear_stage() {
+  @steam = Steam()
+  @spotlight = none
 }
 
 pub fn show_title() {
   open(:bistro)
-  hand_to_pilot(:title)
+  @session.hand_to_pilot(:title)
 }
 
 pub fn watch() {
   Speaker.wake()
-  hand_to_pilot(:watching)
+  @session.hand_to_pilot(:watching)
 }
 
-fn hand_to_pilot(behind: Screen) {
-  @shift = Shift(@layout)
-  @pilot = Pilot(routes.route(@level))
-  @screen = behind
+pub fn stop_watching() {
+  @session.stop_watching()
+  clear_stage()
 }
 
 pub fn fly() {
   Speaker.wake()
-  @screen = :flying
+  @session.fly()
   @spotlight = none
 }
 
-pub fn pause() { @screen = :planning }
-pub fn retry_landing() { @shift.retry_landing() }
-pub fn return_to_repair() { @shift.return_to_repair() }
-
-// The plan is kept, since the player may only want to fly it better.
-pub fn start_over() {
-  @shift = Shift(@layout)
-  @steam = Steam()
-  @spotlight = none
-  @screen = :planning
-}
+pub fn pause() { @session.pause() }
+pub fn retry_landing() { @session.retry_landing() }
+pub fn return_to_repair() { @session.return_to_repair() }
 
 pub fn reorder_plan(move: sortable.Move<Dish>) { move.apply(edit @plan, mistake => mistake.dish) }
 pub fn spotlight_on(dish: Dish?) { @spotlight = dish }
@@ -102,13 +98,15 @@ task repeat_title_flight {
   run while @screen == :title and not @shift.is_running()
 
   await sleep(3s)
-  hand_to_pilot(:title)
+  @session.hand_to_pilot(:title)
 }
 
 fn tick() {
-  is_player = @screen == :flying
-  event = @shift.tick(if is_player { controls.ears } else { @pilot.choose_ears(@shift) })
-  if is_player and event == :served { saved.add_result(@level, @result) }
+  event = @session.tick(controls.ears)
+  if event == :served and not @session.is_demonstration() {
+    saved.add_result(@session.level, records.result_of(@session.shift))
+  }
+
   soundtrack.announce(event)
   @steam.tick(@shift.body, @jets)
 }

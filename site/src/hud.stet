@@ -23,7 +23,7 @@ pub view Hud() {
     </dl>
     <div class="commands row">
       if game.screen == :watching {
-        <Command name="Stop" icon={icons.square} shortcut="Esc" on.run={game.start_over()}/>
+        <Command name="Stop" icon={icons.square} shortcut="Esc" on.run={game.stop_watching()}/>
       } else {
         <Command name="Retry" icon={icons.undo_2} shortcut="R" on.run={game.retry_landing()}/>
         <Command name="Pause" icon={icons.pause} shortcut="P" on.run={game.pause()}/>

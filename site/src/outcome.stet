@@ -85,7 +85,7 @@ view YourTurn() {
   <section class="outcome paper low" role="alert">
     <h2>"That's one way to do it"</h2>
     <div class="row">
-      <button class="primary" autofocus on.click={game.start_over()}>"My turn"</button>
+      <button class="primary" autofocus on.click={game.stop_watching()}>"My turn"</button>
     </div>
   </section>
 }

@@ -251,7 +251,7 @@ pub fn Shift.return_to_repair(edit self) {
   @retry_landing()
 }
 
-spec fn Shift.is_back_at(self, landing: Landing) -> Bool {
+pub spec fn Shift.is_back_at(self, landing: Landing) -> Bool {
   @stance == :standing
     and identical(@body, Body.standing_at(landing.spot, landing.facing))
     and @pressure == landing.pressure

@@ -80,6 +80,19 @@ test "a demonstration ignores the keys, wins no stars, and hands back a fresh ki
   expect stars(tab) == no_stars
 }
 
+test "a demonstration that's stopped halfway leaves the player none of its work" {
+  set_time_limit(120s)
+  tab = start_planning()
+  tab.set_frame_rate(10)
+  tab.click("Show me")
+  wait(10s)
+  tab.press("p")
+  expect tab.texts(css(".saved")) == ["1 of 2"]
+  if each(true, false) { tab.press("escape") } else { tab.click("Stop") }
+  tab.click("Take off")
+  expect tab.texts(css("dd")) == ["0 of 2", "0:00.0"] and helpers.psi_shown(tab) == 0
+}
+
 test "records that can't be read count as none" {
   tab = open_tab("/")
   tab.store(:local, "chef-records", `{"by_kitchen":{"bistro":{"ticks":-5,"has_no_retries":true}}}`)
