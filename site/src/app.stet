@@ -4,11 +4,40 @@ import ./hud { Hud }
 import ./outcome { Outcome }
 import ./pads { Pads }
 import ./planner { Planner }
+import ./records { Records }
+import ./restart
+import ./saved
+import ./session { Session }
 import ./sound { Speaker, WebAudio }
 import ./stage { Stage }
 import ./title { Title }
 
 with Speaker = WebAudio {}
+
+// These claims cover every handler and task on the page, including any that's added later.
+
+// A result is only saved for a tick in which the player served dinner, so a demonstration earns no
+// stars. What's saved is that flight's result, under that flight's kitchen.
+claim before saved.add_result(level, flown) {
+  any Session.tick(ticked, _) returned :served {
+    ticked.screen == :flying and level == ticked.level and flown == records.result_of(ticked.shift)
+  }
+}
+
+claim never uses Records.add except [saved.add_result]
+claim never uses Storage.set except [saved.add_result, saved.set_sound, saved.set_swapped]
+
+// No key, pad, timer or other button starts the player's kitchen over. Title and Success are only
+// shown when there's no flight to lose, and stop_watching only ends a demonstration.
+claim never uses Session.open except [
+  restart.StartOver,
+  restart.LeaveKitchen,
+  Title,
+  outcome.Success,
+  Session.stop_watching,
+]
+
+claim never uses Session.new except [game.session]
 
 fn hear_key(event: KeyEvent) {
   if event.ctrl or event.meta or event.alt { return }

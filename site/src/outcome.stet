@@ -2,6 +2,7 @@
 import ./boiler
 import ./clock
 import ./game
+import ./restart { StartOver }
 
 pub view Outcome() {
   match game.shift.stance {
@@ -41,7 +42,7 @@ view Setback(title: Str, children: view(), is_upstairs: Bool = false, is_strande
       if @has_repaired and @can_go_further_back {
         <button on.click={game.return_to_repair()}>"Back to last repair"</button>
       }
-      <button on.click={game.start_over()}>"Start over"</button>
+      <StartOver/>
     </div>
   </section>
 }

@@ -5,6 +5,7 @@ import ./clock
 import ./dishes { DishPicture }
 import ./game
 import ./kitchen { Mistake }
+import ./restart { LeaveKitchen, StartOver }
 import ./saved
 
 pub view Planner() {
@@ -35,11 +36,11 @@ pub view Planner() {
         if @has_begun { "Resume" } else { "Take off" }
       </button>
       if @has_begun {
-        <button on.click={game.start_over()}>"Start over"</button>
+        <StartOver/>
       } else {
         <button on.click={game.watch()}>"Show me"</button>
       }
-      <button on.click={game.show_title()}>"Kitchens"</button>
+      <LeaveKitchen/>
     </div>
     <Settings/>
   </section>
