@@ -9,6 +9,96 @@ fn open_ears(tab: BrowserTab) -> Int {
   tab.count(css(".chef .jet"))
 }
 
+// A phone's screen, with the clock running and 36 psi in the boiler.
+fn start_on_a_phone() -> BrowserTab {
+  tab = test_tabs.open_blank_tab()
+  tab.add_touch_screen()
+  tab.resize(360, 640)
+  tab.visit("/")
+  tab.tap("Play")
+  tab.tap("Take off")
+  wait(2s)
+  tab
+}
+
+fn pressed_pads(tab: BrowserTab) -> List<Text> { tab.texts(css(".pad[aria-pressed=true] span")) }
+
+test "two thumbs lift him off, and each ear shuts when its own thumb is lifted" {
+  set_time_limit(120s)
+  (first, second, side_left_open) =
+    each(("Left ear", "Right ear", "1"), ("Right ear", "Left ear", "-1"))
+  tab = start_on_a_phone()
+  tab.finger_down(first, 30, 30, finger: 1)
+  expect open_ears(tab) == 1 and chef_pose(tab).y == 36.0
+  tab.finger_down(second, 30, 30, finger: 2)
+  wait(500ms)
+  expect open_ears(tab) == 2 and pressed_pads(tab) == ["Left ear", "Right ear"]
+  expect chef_pose(tab).y > 80.0 and chef_pose(tab).x == 140.0 and chef_pose(tab).lean == 0.0
+
+  tab.finger_up(finger: 1)
+  expect open_ears(tab) == 1 and pressed_pads(tab) == [second]
+  expect tab.attribute(css(".chef .jet"), "data-side") == side_left_open
+  tab.finger_down(first, 30, 30, finger: 1)
+  expect open_ears(tab) == 2
+  tab.finger_up(finger: 2)
+  expect open_ears(tab) == 1 and pressed_pads(tab) == [first]
+  tab.finger_up(finger: 1)
+  expect open_ears(tab) == 0
+}
+
+test "thumbs that slide off their pads keep the ears open until they're lifted" {
+  set_time_limit(120s)
+  tab = start_on_a_phone()
+  tab.finger_down("Left ear", 30, 30, finger: 1)
+  tab.finger_down("Right ear", 30, 30, finger: 2)
+  tab.finger_move("Left ear", 30, -200, finger: 1)
+  tab.finger_move("Right ear", 100, -200, finger: 2)
+  expect open_ears(tab) == 2
+  tab.finger_up(finger: 1)
+  expect open_ears(tab) == 1 and pressed_pads(tab) == ["Right ear"]
+  tab.finger_up(finger: 2)
+  expect open_ears(tab) == 0
+}
+
+test "two fingers on one pad open one ear, until both are lifted" {
+  set_time_limit(120s)
+  tab = start_on_a_phone()
+  tab.finger_down("Left ear", 30, 30, finger: 1)
+  tab.finger_down("Left ear", 90, 30, finger: 2)
+  expect open_ears(tab) == 1
+  tab.finger_up(finger: 1)
+  expect open_ears(tab) == 1
+  tab.finger_up(finger: 2)
+  expect open_ears(tab) == 0
+}
+
+test "when the phone takes the touches away, both ears shut" {
+  set_time_limit(120s)
+  tab = start_on_a_phone()
+  tab.finger_down("Left ear", 30, 30, finger: 1)
+  tab.finger_down("Right ear", 30, 30, finger: 2)
+  expect open_ears(tab) == 2
+  tab.cancel_touch()
+  expect open_ears(tab) == 0
+}
+
+test "a crash that's flown with thumbs can be retried with one, however the phone is held" {
+  set_time_limit(120s)
+  tab = start_on_a_phone()
+  (width, height) = each((360, 640), (640, 360))
+  tab.resize(width, height)
+  tab.set_frame_rate(10)
+  tab.finger_down("Left ear", 30, 30, finger: 1)
+  tab.finger_down("Right ear", 30, 30, finger: 2)
+  wait(1500ms)
+  tab.finger_up(finger: 1)
+  tab.finger_up(finger: 2)
+  wait(3s)
+  expect tab.texts(css(".outcome h2")) == ["Flat as a crêpe"]
+  tab.tap("Retry last landing")
+  expect tab.count(css(".outcome")) == 0 and chef_pose(tab).y == 36.0
+}
+
 test "a pad holds its ear open for as long as it's pressed, and works together with a key" {
   set_time_limit(120s)
   tab = start_flying()
