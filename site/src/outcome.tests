@@ -27,6 +27,19 @@ test "after a crash, a retry puts him back on his last landing with the cake sti
   expect tab.texts(css(".saved")) == ["1 of 2"]
 }
 
+test "a crash on his head before any landing can be retried from the start" {
+  tab = start_flying()
+  wait(3s)
+  tab.key_down("left")
+  hold(tab, ["right"], 300ms)
+  wait(2s)
+  tab.key_up("left")
+  expect title(tab) == "Upside-down cake"
+  tab.press("r")
+  expect title(tab) == "" and psi_shown(tab) == 0
+  expect chef_pose(tab) == helpers.Pose { x: 140.0, y: 36.0, lean: 0.0 }
+}
+
 test "R retries in mid-air, and again and again" {
   tab = start_flying()
   fly(tab, to_the_cake)

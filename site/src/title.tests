@@ -58,6 +58,18 @@ test "a retry costs its own star, and a long pause doesn't cost the one for par"
   expect stars(tab)[0] == "★★☆"
 }
 
+test "a win doesn't spoil the records that another tab saved during the flight" {
+  set_time_limit(120s)
+  tab = start_flying()
+  fast = `{"ticks":1200,"has_no_retries":false}`
+  elsewhere = "\{\"by_kitchen\":\{\"bistro\":{fast},\"cellar\":{fast}}}"
+  tab.store(:local, "chef-records", elsewhere, is_heard: each(true, false))
+  fly(tab, routes.route(:bistro))
+  tab.reload()
+  expect stars(tab) == ["★★★", "☆☆☆", "☆☆☆", "★★☆", "☆☆☆"]
+  expect tab.texts(css(".detail"))[0] == "0:10.0"
+}
+
 test "the flight behind the title wins no stars, and starts again" {
   set_time_limit(120s)
   tab = open_tab("/")
