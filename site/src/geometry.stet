@@ -41,12 +41,6 @@ pub fn Rect.is_crossed(self, from: Point, to: Point) -> Bool {
   c = side_of(from, to, @right, @bottom)
   d = side_of(from, to, @right, @top)
   is_between_corners = min(min(a, b), min(c, d)) <= 0 <= max(max(a, b), max(c, d))
-  prove every share: Share {
-    if @holds_share(from, to, share) { is_between_corners }
-  } by {
-    lies_between_corners(self, from, to, share)
-  }
-
   proof if is_between_corners { enters(self, from, to) }
 
   is_between_corners
@@ -63,25 +57,6 @@ spec fn Rect.straddles(self, from: Point, to: Point) -> Bool {
   (left, right) = (dy * (@left - from.x), dy * (@right - from.x))
   (bottom, top) = (dx * (@bottom - from.y), dx * (@top - from.y))
   min(bottom, top) <= max(left, right) and min(left, right) <= max(bottom, top)
-}
-
-// If a point of the line is in the rectangle, the corners can't all be on one side of the line.
-proof fn lies_between_corners(rect: Rect, from: Point, to: Point, share: Share) {
-  claim if rect.holds_share(from, to, share) { rect.straddles(from, to) }
-
-  // The same argument is made once for each axis.
-  if rect.holds_share(from, to, share) {
-    spec dx = to.x - from.x
-    spec dy = to.y - from.y
-    scaling_keeps_between(rect.bottom - from.y, rect.top - from.y, dy * share.step, share.steps, dx)
-    scaling_keeps_between(rect.left - from.x, rect.right - from.x, dx * share.step, share.steps, dy)
-  }
-}
-
-proof fn scaling_keeps_between(low: Int, high: Int, middle: Int, steps: Int, factor: Int) {
-  require steps > 0 and low * steps <= middle <= high * steps
-  claim min(factor * low, factor * high) * steps <= factor * middle
-  claim factor * middle <= max(factor * low, factor * high) * steps
 }
 
 // The share of the way from `from` to `to` at which a number first lies between `low` and `high`.

@@ -12,6 +12,8 @@ pub fn Gaze.faces(self, target: Point) -> Bool {
   (dx, dy) = (target.x - @eye.x, target.y - @eye.y)
   ahead = dx * @direction.x + dy * @direction.y
   aside = dx * @direction.y - dy * @direction.x
+
+  // The two parts make up the whole, so the cosine is large enough just when `ahead` is the larger.
   proof splits_into_ahead_and_aside(dx, dy, @direction.x, @direction.y)
   proof if ahead > 0 { squaring_keeps_order(aside, ahead) }
 
