@@ -3,6 +3,7 @@ import ./game
 import ./hud { Hud }
 import ./outcome { Outcome }
 import ./pads { Pads }
+import ./pilot { Pilot }
 import ./planner { Planner }
 import ./records { Records }
 import ./restart
@@ -24,6 +25,7 @@ claim before saved.add_result(level, flown) {
   }
 }
 
+claim never uses Pilot.choose_ears except [Session.tick]
 claim never uses Records.add except [saved.add_result]
 claim never uses Storage.set except [saved.add_result, saved.set_sound, saved.set_swapped]
 

@@ -73,6 +73,8 @@ const spin_per_unit = ear_spin / F64(boiler.ear_flow)
 
 // On the ground, one ear turns him the way that it would push him. That needs no steam.
 pub fn Body.turned_by(self, ears: Ears) -> Body {
+  claim identical(result, Body { ..self, facing: result.facing })
+
   if ears.left == ears.right { return self }
   Body { ..self, facing: if ears.left { :right } else { :left } }
 }
@@ -80,6 +82,7 @@ pub fn Body.turned_by(self, ears: Ears) -> Body {
 // The steam pushes him toward the top of his hat, and spins him away from the ear that gives more.
 pub fn Body.pushed_by(self, jets: Jets) -> Body {
   claim if jets.total() == 0 { identical(result, self) }
+  claim identical(result.x, @x) and identical(result.y, @y)
 
   if jets.total() == 0 { return self }
   push = F64(jets.total()) * thrust_per_unit * tick_seconds
