@@ -25,38 +25,70 @@ been tried only in Chromium. It needs Node 22.15 or later to run and test.
     stet test           # runs the tests
     stet release        # writes the site to site/dist
 
+## An open question
+
+Should the order of repairs matter in the first kitchen too? Either order wins the Bistro. It
+teaches the controls, so it has been left that way, and a test says so.
+
 ## The rules, and what's proved
 
-The proofs are about the rules' code, for calls that return. They say nothing of what's drawn.
+The proofs are about calls that return, and say nothing of what's drawn. Those about the page's
+handlers rely on Stet's experimental model of a page.
 
 - **Only an unfixed mistake in clear sight adds pressure.** It's proved that he starts empty, and
   that each tick takes away what his ears let out and adds the rate of each unfixed mistake that he
-  sees, up to a full boiler. It's also proved that he never sees a dish when any point between it
-  and his eye is in a wall, a counter or laundry. That he does see whatever is clear and within 45°
-  of where he's facing, and nothing outside that angle, is only tested.
+  sees, up to a full boiler. It's also proved that he sees a dish just when it's within 45° of his
+  gaze, and no point between it and his eye is in a wall, a counter or laundry. That his gaze starts
+  at his middle and tips as he leans is only tested.
 - **Worse mistakes add more.** It's proved that every grade of mistake adds something, and a worse
   one adds more. They add 10, 18 and 30 psi a second, and an open ear lets out 8.
-- **Each repair removes exactly one mistake, for good.** It's proved that a landing on a ruined
-  dish's mat is a repair, that it removes one mistake whose mat he's on, and that no other tick or
-  retry changes the mistakes. Only starting the kitchen over brings them back. Telling a landing
-  from a crash, which is too fast or too tilted, is only tested.
+- **Each repair removes exactly one mistake.** It's proved that a landing on a ruined dish's mat is
+  a repair, that it removes one mistake whose mat he's on, and that no other tick or retry changes
+  the mistakes. It's also proved that meeting a floor is a crash if he's too fast or too tilted, and
+  otherwise a landing.
+- **Only starting over brings a mistake back.** It's proved that once the player's clock has
+  started, nothing but opening a kitchen afresh brings one back or lowers a count. The compiler
+  checks that no handler does that, except Start over, Kitchens, and those on the title and on the
+  card for a win. When those two are shown is only tested. No claim would stop new code in game.stet
+  from keeping a copy of the session and putting it back.
 - **An empty boiler gives no thrust.** It's proved that his ears never let out more than he has, and
-  that with no pressure he stays on the ground or just coasts, whatever is pressed.
+  that with no pressure he stays on the ground or just coasts, whatever is pressed. It's proved too
+  that coasting never speeds his climb or his drift, beyond rounding.
 - **The last landing can always be retried.** It's proved that from any state a retry stands him on
   his last landing, with the pressure that he landed with, and that neither a crash nor boiling over
-  replaces that landing.
-- **He has to arrive calm, with every dish saved.** It's proved that a landing wins just when it's
-  in the dining room, at 25 psi or less, with no mistake left, that the same landing above 25 psi
-  boils him over, and that no other tick does either. It's also proved that wherever a floor stops
-  his fall, he counts as standing on it. That each kitchen's dining room is just what its floor
-  holds up, and no more, is only tested, by dropping him all along every block.
-- **A record never gets worse.** That's proved of adding a result. Saving it is only tested.
+  replaces that landing. That R and the buttons ask for a retry is only tested.
+- **He has to arrive calm, with every dish saved.** It's proved that a tick wins just when he lands
+  in the dining room with no mistake left, at 25 psi or less, and boils him over just when the same
+  landing is above 25 psi. It's also proved that wherever a floor stops his fall, he counts as
+  standing on it. That each kitchen's dining room is just what its floor holds up, and no more, is
+  only tested, by dropping him all along every block.
+- **Stars go by the clock and the retries.** It's proved that both counts start at zero, that the
+  clock counts each tick of a flight and none during a pause, and that going back to a landing or a
+  repair counts as one retry. It's proved that a result has one star, another just when it's within
+  par, and another just when it had no retries. That 120 ticks take a second is only tested, at 10
+  to 144 frames a second. On a slower screen the whole game slows down, clock and all.
+- **A demonstration earns no stars.** It's proved that whatever any handler or task saves as a
+  result is that of a flight that the player has won, under its own kitchen. It's also proved that
+  the autopilot never steers such a flight, and that it never begins from where a demonstration got
+  to. That every win does get saved, and is shown after a reload, is only tested.
+- **A record never gets worse, or better than was flown.** That's proved of adding a result, which
+  also leaves the other kitchens' records alone. Reading and writing the browser's storage is only
+  tested.
+- **The order of repairs matters,** after the Bistro. That's only tested. An autopilot tries every
+  order, refueling wherever it can among the places where the demonstration lands. It wins 6 of 24
+  in the Brasserie, 2 of 6 in the Pâtisserie, 84 of 720 in the Cellar and 58 of 5,040 in the Grand
+  Hotel, and runs dry on the rest, which include the order of the tickets. A better pilot may win
+  more.
 
-These are only tested: how he flies and that he stays out of walls, that the beam is drawn over what
-he sees, and the page's controls, figures and maps. An autopilot with the same two keys wins every
-kitchen within par, and runs dry on a tempting wrong order in two of them. The tests check when
-sounds are asked for, but nobody has listened to them. The difficulty was tuned with the autopilot,
-and not with people.
+It's proved that he never flies into anything solid, but only tested that a landing or a retry
+leaves him clear of it. These are only tested too: how he flies, that the beam is drawn over what he
+sees, and the page's controls, figures and maps. The pads are tested with two fingers at once in
+Chromium, but not on a real phone. An autopilot with the same two keys wins every kitchen within
+par. The tests check when sounds are asked for, but nobody has listened to them. The difficulty was
+tuned with the autopilot, and not with people.
+
+One thing is checked at run time: if the saved records can't be read, or one has an impossible
+time, they all count as none.
 
 ## Where the brief was silent
 
@@ -76,7 +108,9 @@ and not with people.
 
 It's all in site/src. The rules have no vars or views: shift.stet brings together sight, boiler,
 flight, kitchen and geometry. levels.stet has the kitchens, and pilot.stet and routes.stet fly them.
-game.stet, controls.stet and saved.stet hold the page's state, and app.stet leads to the views.
+session.stet says who is flying the shift, and records.stet what it's worth. game.stet,
+controls.stet and saved.stet hold the page's state. app.stet leads to the views, and has the claims
+that cover all their handlers.
 
 The page uses Stet's look, its icons, and extra/sortable for the plan. It leaves out these parts:
 
