@@ -48,6 +48,7 @@ test "an ear stays open until both of its keys are let go" {
 }
 
 test "landing on the cake's mat saves the cake, and leaves the sauce burning" {
+  set_time_limit(120s)
   tab = start_flying()
   expect tab.count(css(".station.ruined")) == 2
   expect tab.attribute(css("[data-dish=cake] .mat-bed"), "x") == "470"

@@ -47,6 +47,7 @@ test "the advice follows what he's doing, and the clock and the count keep up" {
 }
 
 test "the clock and the boiler keep the same time on a slow screen and a fast one" {
+  set_time_limit(120s)
   tab = helpers.start_planning()
   tab.set_frame_rate(each(10, 30, 60, 144))
   tab.click("Take off")

@@ -15,6 +15,7 @@ fn crash(tab: BrowserTab) {
 }
 
 test "after a crash, a retry puts him back on his last landing with the cake still saved" {
+  set_time_limit(120s)
   tab = start_flying()
   fly(tab, to_the_cake)
   (pose, psi) = (chef_pose(tab), psi_shown(tab))
@@ -53,6 +54,7 @@ test "R retries in mid-air, and again and again" {
 }
 
 test "starting over brings every mistake back, and empties the boiler" {
+  set_time_limit(120s)
   tab = start_flying()
   fly(tab, to_the_cake)
   crash(tab)

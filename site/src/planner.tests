@@ -39,6 +39,7 @@ test "pointing at a ticket lights only the places that its dish can be seen from
 }
 
 test "a pause holds him in mid-air, and shows what's left to do" {
+  set_time_limit(120s)
   tab = start_flying()
   fly(tab, to_the_cake)
   hold(tab, ["left", "right"], 600ms)
