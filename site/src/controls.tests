@@ -1,5 +1,5 @@
 import test_tabs { BrowserTab, css, wait }
-import ./helpers { Silence, start_flying }
+import ./helpers { Silence, hold, psi_shown, start_flying, start_planning }
 import ./sound { Speaker }
 
 with test_tabs, Speaker = Silence {}
@@ -12,4 +12,48 @@ test "a tap that's over before the next frame still turns him round" {
   if each(true, false) { tab.press("right") } else { tab.click("Right ear") }
   wait(100ms)
   expect facing(tab) == "left"
+}
+
+type Control = arrow | letter | pad
+
+fn press(tab: BrowserTab, control: Control, side: Side, time: Duration) {
+  match control {
+    :arrow => hold(tab, [side.name], time)
+    :letter => hold(tab, [if side == :left { "a" } else { "d" }], time)
+    :pad => {
+      tab.hover(css(".pad.{side.name}"))
+      tab.pointer_down()
+      wait(time)
+      tab.pointer_up()
+    }
+  }
+}
+
+test "every press opens its own ear and then shuts it, however it falls between frames" {
+  set_time_limit(120s)
+  control = each(Control.arrow, Control.letter, Control.pad)
+  tab = start_planning()
+  tab.set_frame_rate(each(10, 60, 144))
+  tab.click("Take off")
+
+  // These waits drift against the frames, so each press begins at another point between two.
+  for length in [0ms, 2ms, 5ms, 12ms, 40ms, 90ms, 120ms] {
+    for (side, turns_to) in [(Side.right, "left"), (Side.left, "right")] {
+      press(tab, control, side, length)
+      wait(213ms)
+      expect facing(tab) == turns_to and tab.count(css(".chef .jet")) == 0
+    }
+  }
+}
+
+test "a tap while he isn't flying isn't kept for later" {
+  tab = start_planning()
+  tab.press("right")
+  tab.click("Take off")
+  wait(1s)
+  tab.press("p")
+  tab.press("right")
+  tab.press("p")
+  wait(1s)
+  expect facing(tab) == "right" and psi_shown(tab) == 36
 }
