@@ -16,9 +16,23 @@ var held_keys = Set<Text>()
 // The pad that each finger or mouse is pressing, by the pointer's id.
 var pointers = Map<Int, Side>()
 
-pub live ears = Ears {
-  left: is_held(other_if_swapped(:left)),
-  right: is_held(other_if_swapped(:right)),
+// The sides that have been pressed since the last tick. A tap can be over before the next frame.
+var taps = Set<Side>()
+
+// Call this once for each tick. Every press opens its ear for at least one.
+pub fn take_ears() -> Ears {
+  ears = Ears { left: is_open(:left), right: is_open(:right) }
+  forget_taps()
+  ears
+}
+
+fn is_open(ear: Side) -> Bool {
+  side = other_if_swapped(ear)
+  is_held(side) or @taps.has(side)
+}
+
+pub fn forget_taps() {
+  if not @taps.is_empty() { @taps = Set<Side>() }
 }
 
 // The left ear pushes him to the right. Some players would rather press the way they want to go.
@@ -32,10 +46,20 @@ pub fn is_held(side: Side) -> Bool {
 }
 
 pub fn is_ear_key(code: Str) -> Bool { side_of_key(code) is not none }
-pub fn press_key(code: Str) { @held_keys.add(code) }
+
+pub fn press_key(code: Str) {
+  // A key that's held down repeats, which isn't another tap.
+  if not @held_keys.has(code) and side_of_key(code) is some(side) { @taps.add(side) }
+  @held_keys.add(code)
+}
+
 pub fn release_key(code: Str) { @held_keys.swap_remove(code) }
 
-pub fn press_pad(pointer: Int, side: Side) { @pointers[pointer] = side }
+pub fn press_pad(pointer: Int, side: Side) {
+  @pointers[pointer] = side
+  @taps.add(side)
+}
+
 pub fn release_pad(pointer: Int) { _ = @pointers.swap_remove(pointer) }
 pub fn release_pads() { @pointers = Map() }
 

@@ -72,6 +72,7 @@ pub fn stop_watching() {
 
 pub fn fly() {
   Speaker.wake()
+  controls.forget_taps()
   @session.fly()
   @spotlight = none
 }
@@ -102,7 +103,7 @@ task repeat_title_flight {
 }
 
 fn tick() {
-  event = @session.tick(controls.ears)
+  event = @session.tick(controls.take_ears())
   if event == :served and not @session.is_demonstration() {
     saved.add_result(@session.level, records.result_of(@session.shift))
   }
