@@ -38,6 +38,15 @@ test "pointing at a ticket lights only the places that its dish can be seen from
   expect tab.attribute(css(".refueling"), "data-dish") == "sauce"
 }
 
+test "the keyboard can pick out a dish's light too" {
+  set_time_limit(120s)
+  tab = start_planning()
+  tab.press("shift+tab")
+  expect tab.is_focused("Move Burning sauce")
+  expect tab.count(css(".refueling")) == 1
+  expect tab.attribute(css(".refueling"), "data-dish") == "sauce"
+}
+
 test "a pause holds him in mid-air, and shows what's left to do" {
   set_time_limit(120s)
   tab = start_flying()
