@@ -2,6 +2,8 @@ import test_tabs { BrowserTab, css, wait }
 import ./helpers {
   Silence, chef_pose, fly, hold, psi_shown, start_flying, start_planning, to_the_cake,
 }
+import ./kitchen { Dish }
+import ./levels { Level }
 import ./sound { Speaker }
 
 with test_tabs, Speaker = Silence {}
@@ -45,6 +47,45 @@ test "the keyboard can pick out a dish's light too" {
   expect tab.is_focused("Move Burning sauce")
   expect tab.count(css(".refueling")) == 1
   expect tab.attribute(css(".refueling"), "data-dish") == "sauce"
+}
+
+// The dishes whose light is drawn, from this kitchen's.
+fn lit(tab: BrowserTab, dishes: [Dish]) -> List<Dish> {
+  dishes.filter(it => tab.count(css(".refueling[data-dish={it.name}]")) == 1)
+}
+
+test "every ticket shows its own dish's light, to a pointer or the keyboard, until it's left" {
+  set_time_limit(120s)
+  level = Level.all[each(0..5)]
+  dishes = level.kitchen().mistakes.map(it => it.dish)
+  tab = test_tabs.open_tab("/")
+  tab.set_frame_rate(10)
+  tab.click(css(".kitchens li:nth-child({Int(level) + 1}) button"))
+  for dish in dishes {
+    tab.hover(css(".name", text: dish.ruined_name))
+    expect lit(tab, dishes) == [dish]
+  }
+
+  tab.hover("Take off")
+  expect lit(tab, dishes) == dishes
+  for dish in reverse dishes {
+    tab.press("shift+tab")
+    expect lit(tab, dishes) == [dish]
+  }
+
+  // The light stays with a ticket that's being moved.
+  for key in ["space", "down", "space"] {
+    tab.press(key)
+    expect lit(tab, dishes) == [dishes[0]]
+  }
+
+  tab.focus("Take off")
+  expect lit(tab, dishes) == dishes
+
+  // A drag moves the focus too, and that mustn't leave one dish lit when the pointer has gone.
+  tab.drag("Move {dishes[0].ruined_name}", "Move {dishes[1].ruined_name}")
+  tab.hover("Take off")
+  expect lit(tab, dishes) == dishes
 }
 
 test "a pause holds him in mid-air, and shows what's left to do" {
