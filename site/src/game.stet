@@ -17,7 +17,7 @@ var session = Session()
 pub var steam = Steam()
 pub var plan: List<Mistake> = @session.shift.unfixed
 
-// The dish whose ticket is under the pointer.
+// The dish whose ticket is under the pointer, or has the keyboard's focus.
 pub var spotlight: Dish? = none
 
 pub live screen = @session.screen

@@ -4,7 +4,7 @@ import extra/sortable { Sortable }
 import ./clock
 import ./dishes { DishPicture }
 import ./game
-import ./kitchen { Mistake }
+import ./kitchen { Dish, Mistake }
 import ./restart { LeaveKitchen, StartOver }
 import ./saved
 
@@ -24,6 +24,8 @@ pub view Planner() {
         name={mistake => mistake.dish.ruined_name}
         label="Order of repairs"
         on.move={game.reorder_plan(value)}
+        on.focusin={game.spotlight_on(focused_dish())}
+        on.focusout={game.spotlight_on(none)}
       >
         view row(mistake) { <Ticket mistake={mistake}/> }
       </Sortable>
@@ -46,12 +48,20 @@ pub view Planner() {
   </section>
 }
 
+// The dish whose ticket the keyboard is on. The focus goes to a handle that Sortable draws beside
+// the ticket, so the ticket can't hear of it.
+fn focused_dish() -> Dish? {
+  (name, _) = try Window.find(".tickets li:has(:focus-visible) .ticket", "data-dish").first()
+  Dish.from_name(name)
+}
+
 view Ticket(mistake: Mistake) {
   live dish = mistake.dish
   live is_ruined = game.unfixed.has(mistake)
 
   <div
     class="ticket"
+    data-dish={@dish.name}
     on.pointerenter={game.spotlight_on(@dish)}
     on.pointerleave={game.spotlight_on(none)}
   >
