@@ -48,7 +48,7 @@ fn hear_key(event: KeyEvent) {
     controls.press_key(event.code)
     if game.screen == :flying { event.prevent_default() }
   } else if not event.repeat {
-    match (game.screen, event.key.lower_ascii()) {
+    match (game.screen, controls.name_of_key(event)) {
       (:flying, "r") => game.retry_landing()
       (:flying, "p" | "escape") => game.pause()
       (:planning, "p") => game.fly()

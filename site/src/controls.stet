@@ -11,6 +11,9 @@ table side_of_key(code: Str) -> Side? {
   else                   => none
 }
 
+// The name by which a key is known as a command, such as "r" or "escape".
+pub fn name_of_key(event: KeyEvent) -> Text { event.key.lower_ascii() }
+
 var held_keys = Set<Text>()
 
 // The pad that each finger or mouse is pressing, by the pointer's id.

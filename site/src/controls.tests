@@ -57,3 +57,8 @@ test "a tap while he isn't flying isn't kept for later" {
   wait(1s)
   expect facing(tab) == "right" and psi_shown(tab) == 36
 }
+
+test "R and P are known on a Russian keyboard" {
+  expect name_of_key(KeyEvent { key: "к", code: "KeyR" }) == "r"
+  expect name_of_key(KeyEvent { key: "з", code: "KeyP" }) == "p"
+}
