@@ -62,3 +62,26 @@ test "R and P are known on a Russian keyboard" {
   expect name_of_key(KeyEvent { key: "к", code: "KeyR" }) == "r"
   expect name_of_key(KeyEvent { key: "з", code: "KeyP" }) == "p"
 }
+
+// What the keys in the places of QWERTY's R and P type, and the letter that's marked on each. Where
+// a layout has no Latin letters, its keys have QWERTY's as well.
+table Layout | at_r: Str | marked_at_r: Str | at_p: Str | marked_at_p: Str {
+  english    | "r"       | "r"              | "p"       | "p"
+  caps_lock  | "R"       | "r"              | "P"       | "p"
+  dvorak     | "p"       | "p"              | "l"       | "l"
+  colemak    | "p"       | "p"              | ";"       | ";"
+  turkish_f  | "ı"       | "ı"              | "p"       | "p"
+  russian    | "К"       | "r"              | "З"       | "p"
+  greek      | "ρ"       | "r"              | "π"       | "p"
+  hebrew     | "ר"       | "r"              | "פ"       | "p"
+  arabic     | "ق"       | "r"              | "ح"       | "p"
+  thai       | "พ"       | "r"              | "ย"       | "p"
+  hindi      | "ी"       | "r"              | "ज"       | "p"
+}
+
+test "on any layout, a key is known by the Latin letter that's marked on it" (layout: Layout) {
+  expect name_of_key(KeyEvent { key: layout.at_r, code: "KeyR" }) == layout.marked_at_r
+  expect name_of_key(KeyEvent { key: layout.at_p, code: "KeyP" }) == layout.marked_at_p
+}
+
+expect name_of_key(KeyEvent { key: "Escape", code: "CapsLock" }) == "escape"
