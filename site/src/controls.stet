@@ -11,8 +11,18 @@ table side_of_key(code: Str) -> Side? {
   else                   => none
 }
 
-// The name by which a key is known as a command, such as "r" or "escape".
-pub fn name_of_key(event: KeyEvent) -> Text { event.key.lower_ascii() }
+// The name by which a key is known as a command, such as "r" or "escape". A key that types another
+// alphabet is also marked with the Latin letter that QWERTY has there, so it goes by that.
+pub fn name_of_key(event: KeyEvent) -> Text {
+  if not event.key.chars.all(is_latin) and event.code.strip_prefix("Key") is some(letter) {
+    return letter.lower_ascii()
+  }
+
+  event.key.lower_ascii()
+}
+
+// In Unicode, Greek is the first of the other alphabets.
+fn is_latin(char: Char) -> Bool { char < '\u{370}' }
 
 var held_keys = Set<Text>()
 
