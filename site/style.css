@@ -10,6 +10,9 @@
   --basil: #26734d;
   --butter: #ffc94d;
   --night: #1b1b3a;
+  --pad-height: clamp(68px, 100vh - 240px, 104px);
+  --pad-margin: 20px;
+  --above-pads: calc(var(--pad-margin) + var(--pad-height) + 10px);
   --font-size: 1rem;
   --font-heading: "Iowan Old Style", "Palatino Linotype", Palatino, Georgia, serif;
 }
@@ -56,8 +59,13 @@ h2 { font: italic 700 1.9rem / 1.1 var(--font-heading); color: var(--tomato) }
 .disaster { --tone: #ff7566 }
 .done { --tone: #8fdca9 }
 
+@media (max-height: 400px) {
+  :root { --pad-margin: 12px }
+}
+
 @media (orientation: portrait) {
-  .stage { inset: 84px 0 130px }
+  :root { --pad-height: 92px; --pad-margin: 16px }
+  .stage { inset: 84px 0 150px }
   .title .stage { inset: 0 0 62% }
   .planning .stage { inset: 0 0 50% }
   .paper { padding: 14px; gap: 10px }

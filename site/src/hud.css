@@ -23,10 +23,9 @@ dd { margin: 0; font-size: 1.2rem; font-weight: 700; font-variant-numeric: tabul
 .silent { opacity: 0 }
 
 @media (orientation: portrait), (max-height: 620px) {
-  dl { padding: 4px 10px; gap: 0 }
+  dl.paper { padding: 4px 10px; gap: 0 }
   dl div { padding: 0; border: 0 }
   dd { font-size: 1rem }
-  .commands { grid-auto-flow: column }
   .commands span, kbd { display: none }
   .advice { font-size: 0.9rem; padding: 6px 14px }
 }
@@ -34,12 +33,15 @@ dd { margin: 0; font-size: 1.2rem; font-weight: 700; font-variant-numeric: tabul
 @media (max-height: 620px) {
   .instruments { top: 8px; width: 170px; grid-template-columns: 110px 1fr; gap: 6px }
   dl { order: 1; grid-column: span 2 }
-  .commands { grid-auto-flow: row }
+}
+
+/* There's no room below the ground floor, and it would hide him there. */
+@media (max-height: 400px) {
+  .advice { top: 8px; bottom: auto }
 }
 
 @media (orientation: portrait) {
   .instruments { inset: 8px 8px auto; width: auto; grid-template-columns: 104px 1fr auto; align-items: start; gap: 8px }
   dl { order: 0; grid-column: auto; max-width: 200px }
-  .commands { grid-auto-flow: column }
-  .advice { inset: auto 12px 118px }
+  .advice { inset: auto 12px var(--above-pads) }
 }

@@ -1,13 +1,17 @@
+/* A thumb may still be tapping when a card appears, so no card goes where the pads are. */
 .outcome {
   position: absolute;
-  inset: 7% 12px auto;
+  inset: 7% 12px var(--above-pads);
+  height: fit-content;
   max-width: 500px;
-  margin-inline: auto;
+  max-height: calc(100% - var(--above-pads) - 6px);
+  margin: 0 auto auto;
+  overflow: auto;
   text-align: center;
   animation: arrive 300ms 250ms backwards ease-out;
 }
 
-.low { top: auto; bottom: 4% }
+.low { top: 0; margin: auto auto 0 }
 .row { justify-content: center }
 
 .awards { display: grid; grid-template-columns: repeat(3, 1fr); gap: 12px; padding: 0; list-style: none }
@@ -20,7 +24,17 @@
 @keyframes arrive { from { opacity: 0; transform: scale(0.9) } }
 @keyframes shine { from { transform: scale(0) rotate(-70deg) } }
 
-@media (orientation: portrait) {
+@media (orientation: landscape) and (min-width: 900px) {
+  /* Here it fits between them. */
+  .outcome { --above-pads: 4% }
+}
+
+@media (max-height: 400px) {
+  .outcome { top: 6px; gap: 4px; padding: 8px; font-size: 0.9rem }
+  .outcome h2 { font-size: 1.4rem }
+  .star { font-size: 1.6rem }
+}
+
+@media (orientation: portrait) and (min-height: 540px) {
   .outcome:not(.low) { top: 120px }
-  .low { bottom: 120px }
 }

@@ -1,12 +1,12 @@
 .pad {
   position: absolute;
-  bottom: 20px;
+  bottom: var(--pad-margin);
   display: grid;
   place-content: center;
   justify-items: center;
   gap: 0;
   width: 170px;
-  height: 104px;
+  height: var(--pad-height);
   border: 2px solid var(--ink);
   border-radius: 22px;
   background: var(--paper);
@@ -30,7 +30,7 @@
 }
 
 @media (orientation: portrait) {
-  .pad { width: calc(50% - 18px); height: 92px; bottom: 16px }
+  .pad { width: calc(50% - 18px) }
   .left { left: 12px }
   .right { right: 12px }
 }
