@@ -48,6 +48,11 @@ pub data Body {
 }
 
 pub fn Body.standing_at(spot: Point, facing: Facing) -> Body {
+  // He's upright and still, with his feet on the spot.
+  claim result.x == F64(spot.x) and result.y == F64(spot.y) + half_height
+  claim [result.speed_x, result.speed_y, result.lean, result.spin].all(it => it == 0.0)
+  claim result.facing == facing
+
   Body { x: F64(spot.x), y: F64(spot.y) + half_height, facing }
 }
 
@@ -103,9 +108,27 @@ pub fn Body.coast(self, blocks: [Block]) -> Motion {
   spec falling = @pulled()
   spec is_too_hard = falling.speed_y < -safe_speed or falling.lean.abs() > safe_lean
 
+  // He drifts on unless that would put him in a wall, and then he rises or sinks.
+  spec drifted = @x + falling.speed_x * tick_seconds
+  spec x = if obstacle(drifted, @y, blocks) is none { drifted } else { @x }
+  spec y = @y + falling.speed_y * tick_seconds
+  spec is_stopped = obstacle(x, y, blocks) is not none
+  spec meets_floor = is_stopped and falling.speed_y < 0.0
+
   // Meeting a floor is a crash if he's too fast or too tilted, and otherwise it's a landing.
-  claim if result.contact is :landing(_) { falling.speed_y < 0.0 and not is_too_hard }
-  claim if result.contact is :crash(_) { falling.speed_y < 0.0 and is_too_hard }
+  // Nothing else is either.
+  claim (result.contact is :landing(_)) == (meets_floor and not is_too_hard)
+  claim (result.contact is :crash(_)) == (meets_floor and is_too_hard)
+
+  // He lands where he came down, on the block that stopped him.
+  claim if result.contact is :landing(spot) {
+    spot.x == x.round().to_int_clamped() and spot.y == obstacle(x, y, blocks)?.top
+  }
+
+  // In the air, he only goes where his speed takes him.
+  claim if not meets_floor {
+    identical(result.body.x, x) and identical(result.body.y, if is_stopped { @y } else { y })
+  }
 
   // He lands on top of something solid, and never flies into it.
   claim if result.contact is :landing(spot) {
@@ -116,8 +139,10 @@ pub fn Body.coast(self, blocks: [Block]) -> Motion {
     obstacle(result.body.x, result.body.y, blocks) is none
   }
 
-  // Without steam, nothing speeds his climb or his drift. No flight comes near these limits.
+  // Without steam, nothing speeds his climb or his drift, or lifts him once he has stopped rising.
+  // No flight comes near these limits.
   claim if @speed_y.abs() <= 1e6 { result.body.speed_y <= max(@speed_y - 3.9, 0.0) }
+  claim if -1e6 <= @speed_y <= 0.0 and @y.abs() <= 1e6 and not meets_floor { result.body.y <= @y }
   claim if @speed_x.abs() <= 1e6 { result.body.speed_x.abs() <= @speed_x.abs() + 1e-6 }
 
   var body = @pulled()
