@@ -8,6 +8,7 @@ import ./planner { Planner }
 import ./records { Records }
 import ./restart
 import ./saved
+import ./scores
 import ./session { Session }
 import ./sound { Speaker, WebAudio }
 import ./stage { Stage }
@@ -19,15 +20,15 @@ with Speaker = WebAudio {}
 
 // A result is only saved for a tick in which the player served dinner, so a demonstration earns no
 // stars. What's saved is that flight's result, under that flight's kitchen.
-claim before saved.add_result(level, flown) {
+claim before scores.add_result(level, flown) {
   any Session.tick(ticked, _) returned :served {
     ticked.screen == :flying and level == ticked.level and flown == records.result_of(ticked.shift)
   }
 }
 
 claim never uses Pilot.choose_ears except [Session.tick]
-claim never uses Records.add except [saved.add_result]
-claim never uses Storage.set except [saved.add_result, saved.set_sound, saved.set_swapped]
+claim never uses Records.add except [scores.add_result]
+claim never uses Storage.set except [scores.add_result, saved.set_sound, saved.set_swapped]
 
 // No key, pad, timer or other button starts the player's kitchen over. Title and Success are only
 // shown when there's no flight to lose, and stop_watching only ends a demonstration.

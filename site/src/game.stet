@@ -7,7 +7,7 @@ import ./frames { seconds_between }
 import ./kitchen { Dish, Mistake }
 import ./levels { Level }
 import ./records
-import ./saved
+import ./scores
 import ./session { Session }
 import ./sound { Speaker }
 import ./soundtrack
@@ -105,7 +105,7 @@ task repeat_title_flight {
 fn tick() {
   event = @session.tick(controls.take_ears())
   if event == :served and not @session.is_demonstration() {
-    saved.add_result(@session.level, records.result_of(@session.shift))
+    scores.add_result(@session.level, records.result_of(@session.shift))
   }
 
   soundtrack.announce(event)

@@ -1,19 +1,13 @@
-// What the browser remembers between visits.
+// The settings that the browser remembers between visits.
 import json { Json }
 import storage
-import ./levels { Level }
-import ./records { Best, Records }
 
 pub data Settings { has_sound: Bool = true, swaps_ears: Bool = false }
 Settings is Json
 
 live settings_slot = storage.slot("chef-settings", Settings {})
-live records_slot = storage.slot("chef-records", Records {})
 
 pub live settings = @settings_slot.value
-pub live records = @records_slot.value
 
 pub fn set_swapped(is_on: Bool) { @settings_slot.change(it => it.swaps_ears = is_on) }
 pub fn set_sound(is_on: Bool) { @settings_slot.change(it => it.has_sound = is_on) }
-
-pub fn add_result(level: Level, flown: Best) { @records_slot.change(it => it.add(level, flown)) }
