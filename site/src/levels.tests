@@ -26,6 +26,22 @@ test "each mat lies on a floor, with no wall across it" (level: Level) {
   }
 }
 
+// A fall ends on the first block in the list that he touches. If one tick could take him onto two
+// floors of different heights, he might be stood on the lower, inside the higher.
+test "no two floors that he could touch at once are within a tick's fall of each other" (
+  level: Level,
+) {
+  fastest_fall = (flight.gravity + 2.0 * flight.ear_thrust) / flight.air_drag
+  solids = level.kitchen().blocks.filter(it => it.material.stops_chef).map(it => it.rect)
+  for low in solids {
+    for high in solids.filter(it => it.top > low.top) {
+      gap = max(low.left - high.right, high.left - low.right)
+      expect F64(gap) >= 2.0 * flight.half_width
+        or F64(high.top - low.top) > fastest_fall / F64(flight.ticks_per_second)
+    }
+  }
+}
+
 test "no kitchen has the same dish twice" (level: Level) {
   mistakes = level.kitchen().mistakes
   expect Set.of(mistakes.map(it => it.dish)).size == mistakes.size
