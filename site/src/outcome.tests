@@ -53,6 +53,28 @@ test "R retries in mid-air, and again and again" {
   }
 }
 
+// No claim stops game.stet from keeping an earlier session and putting it back.
+test "no pause, setting or retry brings the cake back, whichever of them came before the repair" {
+  set_time_limit(120s)
+  tab = start_flying()
+  wait(1s)
+  pause_and_retry(tab)
+  fly(tab, to_the_cake)
+  pause_and_retry(tab)
+  expect tab.texts(css(".saved")) == ["1 of 2"] and chef_pose(tab).y == 106.0
+}
+
+// Each way to pause, resume and retry, with the settings switched there and back.
+fn pause_and_retry(tab: BrowserTab) {
+  for key in ["r", "p", "p", "escape"] { tab.press(key) }
+  for name in ["Sound", "Sound", "Left key flies left", "Left key flies left", "Resume", "Pause"] {
+    tab.click(name)
+  }
+
+  tab.click("Resume")
+  tab.click("Retry")
+}
+
 test "starting over brings every mistake back, and empties the boiler" {
   set_time_limit(120s)
   tab = start_flying()
