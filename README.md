@@ -9,7 +9,7 @@ Plan an order, save every dish, and land in the dining room calm, at 25 psi or l
 | ← or A | Opens his left ear, which tips him to the right |
 | → or D | Opens his right ear, which tips him to the left |
 | Both | Lift him |
-| One ear, on the ground | Turns him round, and lets off steam |
+| One ear, on the ground | Turns him the way that it would tip him, and lets off steam |
 | R | Retries the last landing |
 | P | Pauses, and shows the whole tower and your plan |
 
@@ -25,10 +25,17 @@ been tried only in Chromium. It needs Node 22.15 or later to run and test.
     stet test           # runs the tests
     stet release        # writes the site to site/dist
 
-## An open question
+## Open questions
 
-Should the order of repairs matter in the first kitchen too? Either order wins the Bistro. It
-teaches the controls, so it has been left that way, and a test says so.
+- Should the order of repairs matter in the first kitchen too? Either order wins the Bistro. It
+  teaches the controls, so it has been left that way, and a test says so.
+- Should a plan be kept? It lasts through Start over and a demonstration, but Kitchens, the next
+  kitchen or a reload forgets it. It could be saved for each kitchen.
+- Should Start over and Kitchens ask first? One press throws away a flight that isn't finished.
+- Should three stars take one flight? The stars for par and for no retries may come from two.
+- Should one damaged record cost the others? Today they all count as none, the player isn't told,
+  and the next win replaces them, leaving a copy under `chef-records.unread`. The page never writes
+  such a record itself. It could drop just that one.
 
 ## The rules, and what's proved
 
@@ -39,24 +46,27 @@ handlers rely on Stet's experimental model of a page.
   that each tick takes away what his ears let out and adds the rate of each unfixed mistake that he
   sees, up to a full boiler. It's also proved that he sees a dish just when it's within 45° of his
   gaze, and no point between it and his eye is in a wall, a counter or laundry. That his gaze starts
-  at his middle and tips as he leans is only tested.
+  at his middle, tips as he leans and has to reach the dish's middle is only tested.
 - **Worse mistakes add more.** It's proved that every grade of mistake adds something, and a worse
   one adds more. They add 10, 18 and 30 psi a second, and an open ear lets out 8.
 - **Each repair removes exactly one mistake.** It's proved that a landing on a ruined dish's mat is
   a repair, that it removes one mistake whose mat he's on, and that no other tick or retry changes
   the mistakes. It's also proved that meeting a floor is a crash if he's too fast or too tilted, and
-  otherwise a landing.
+  otherwise a landing where he came down, and that nothing else is either.
 - **Only starting over brings a mistake back.** It's proved that once the player's clock has
   started, nothing but opening a kitchen afresh brings one back or lowers a count. The compiler
   checks that no handler does that, except Start over, Kitchens, and those on the title and on the
   card for a win. When those two are shown is only tested. No claim would stop new code in game.stet
-  from keeping a copy of the session and putting it back.
+  from keeping a copy of the session and putting it back, so a test tries pauses, settings and
+  retries on both sides of a repair.
 - **An empty boiler gives no thrust.** It's proved that his ears never let out more than he has, and
   that with no pressure he stays on the ground or just coasts, whatever is pressed. It's proved too
-  that coasting never speeds his climb or his drift, beyond rounding.
-- **The last landing can always be retried.** It's proved that from any state a retry stands him on
-  his last landing, with the pressure that he landed with, and that neither a crash nor boiling over
-  replaces that landing. That R and the buttons ask for a retry is only tested.
+  that coasting never speeds his climb or his drift, beyond rounding, and that in the air he gains
+  no height once he has stopped rising.
+- **The last landing can always be retried.** It's proved that from any state a retry stands him
+  still and upright on his last landing, with the pressure that he landed with, and that neither a
+  crash nor boiling over replaces that landing. That R and the buttons ask for a retry is only
+  tested.
 - **He has to arrive calm, with every dish saved.** It's proved that a tick wins just when he lands
   in the dining room with no mistake left, at 25 psi or less, and boils him over just when the same
   landing is above 25 psi. It's also proved that wherever a floor stops his fall, he counts as
@@ -67,13 +77,14 @@ handlers rely on Stet's experimental model of a page.
   repair counts as one retry. It's proved that a result has one star, another just when it's within
   par, and another just when it had no retries. That 120 ticks take a second is only tested, at 10
   to 144 frames a second. On a slower screen the whole game slows down, clock and all.
-- **A demonstration earns no stars.** It's proved that whatever any handler or task saves as a
-  result is that of a flight that the player has won, under its own kitchen. It's also proved that
-  the autopilot never steers such a flight, and that it never begins from where a demonstration got
-  to. That every win does get saved, and is shown after a reload, is only tested.
+- **A demonstration earns no stars.** It's proved that whatever any handler or task hands to
+  scores.stet as a result is that of a flight that the player has won, under its own kitchen. It's
+  also proved that the autopilot never steers such a flight, and that it never begins from where a
+  demonstration got to. That scores.stet saves each win and nothing else, and that it's shown after
+  a reload, is only tested.
 - **A record never gets worse, or better than was flown.** That's proved of adding a result, which
-  also leaves the other kitchens' records alone. Reading and writing the browser's storage is only
-  tested.
+  also leaves the other kitchens' records alone. A flight of over a day is saved as a day. Reading
+  and writing the browser's storage is only tested.
 - **The order of repairs matters,** after the Bistro. That's only tested. An autopilot tries every
   order, refueling wherever it can among the places where the demonstration lands. It wins 6 of 24
   in the Brasserie, 2 of 6 in the Pâtisserie, 84 of 720 in the Cellar and 58 of 5,040 in the Grand
@@ -81,14 +92,16 @@ handlers rely on Stet's experimental model of a page.
   more.
 
 It's proved that he never flies into anything solid, but only tested that a landing or a retry
-leaves him clear of it. These are only tested too: how he flies, that the beam is drawn over what he
-sees, and the page's controls, figures and maps. The pads are tested with two fingers at once in
-Chromium, but not on a real phone. An autopilot with the same two keys wins every kitchen within
-par. The tests check when sounds are asked for, but nobody has listened to them. The difficulty was
-tuned with the autopilot, and not with people.
+leaves him clear of it. That relies on no kitchen having a step of 10 units or less, which a test
+checks. These are only tested too: how he flies, that the beam is drawn over what he sees, and the
+page's controls, figures and maps. The pads are tested with two fingers at once in Chromium, and the
+layout of a flight and a crash on screens from 320 by 480 and 568 by 270 up, but neither on a real
+phone. An autopilot with the same two keys wins every kitchen within par. The tests check when
+sounds are asked for, but nobody has listened to them. The difficulty was tuned with the autopilot,
+and not with people.
 
-One thing is checked at run time: if the saved records can't be read, or one has an impossible
-time, they all count as none.
+One thing is checked at run time: if the saved records can't be read, or one has a time below zero
+or over a day, they all count as none.
 
 ## Where the brief was silent
 
@@ -102,19 +115,24 @@ time, they all count as none.
 - A retry never undoes a repair, so a bad order can't be mended except by starting over. A gentle
   landing in a hopeless place can, since he may also go back to his last repair.
 - The clock runs on through retries, and stops for a pause or when you leave the window.
-- The plan is a note to yourself. Dishes may be saved in any order.
+- The plan is a note to yourself. Dishes may be saved in any order. Pointing at a ticket, or tabbing
+  to it, lights just the places that its dish can be seen from.
+- The shortest tap opens an ear for one tick.
+- A and D go by their place on the keyboard. R and P go by their letter, or by their place if the
+  layout has no Latin letters.
 
 ## The code
 
 It's all in site/src. The rules have no vars or views: shift.stet brings together sight, boiler,
 flight, kitchen and geometry. levels.stet has the kitchens, and pilot.stet and routes.stet fly them.
 session.stet says who is flying the shift, and records.stet what it's worth. game.stet,
-controls.stet and saved.stet hold the page's state. app.stet leads to the views, and has the claims
-that cover all their handlers.
+controls.stet, saved.stet and scores.stet hold the page's state. app.stet leads to the views, and
+has the claims that cover all their handlers.
 
 The page uses Stet's look, its icons, and extra/sortable for the plan. It leaves out these parts:
 
 - widgets/dialog is modal and keeps keys to itself, and R has to work while an outcome is shown.
-- widgets/shortcuts hears presses, and the ears need to know how long a key is held.
+- widgets/shortcuts hears presses, and the ears need to know how long a key is held. It also misses
+  R and P on a layout with no Latin letters.
 - widgets/toasts go away on a timer, and the advice has to last as long as it's true.
 - extra/zoomable takes the arrow keys, and the game moves the camera itself.
