@@ -25,17 +25,26 @@ been tried only in Chromium. It needs Node 22.15 or later to run and test.
     stet test           # runs the tests
     stet release        # writes the site to site/dist
 
-## Open questions
+## Planning
 
-- Should the order of repairs matter in the first kitchen too? Either order wins the Bistro. It
-  teaches the controls, so it has been left that way, and a test says so.
-- Should a plan be kept? It lasts through Start over and a demonstration, but Kitchens, the next
-  kitchen or a reload forgets it. It could be saved for each kitchen.
-- Should Start over and Kitchens ask first? One press throws away a flight that isn't finished.
-- Should three stars take one flight? The stars for par and for no retries may come from two.
-- Should one damaged record cost the others? Today they all count as none, the player isn't told,
-  and the next win replaces them, leaving a copy under `chef-records.unread`. The page never writes
-  such a record itself. It could drop just that one.
+Before take-off and in a pause, you can walk through your plan and test it. That never changes your
+flight or your records, and you may still fly any order, tested or not.
+
+- **Legs.** A plan has a leg to each ruined dish, numbered like its ticket, and a last one to the
+  dining room. The whole plan is what opens. A leg shows the tower as it will be then: the dishes of
+  earlier legs look saved and give no light. Once dinner is served, there are no legs and no test.
+- **Places to refuel.** A leg marks just the places where he could land without saving a dish, and
+  then, facing either way, see one that's still ruined. The whole plan has its first leg's marks.
+- **The line** goes round walls, counters and glass, and may go through laundry.
+- **Test my plan** has the autopilot try the order, refueling where it can and saving no dish out of
+  turn. A plan passes only if the autopilot wins it, under the same rules as you. Otherwise you're
+  shown the leg where it gave up, though you may fly better. In a pause it tries the dishes that are
+  left, from where Retry would put him. The verdict goes when the order changes, the flight goes on
+  or starts over, or the kitchen is left.
+- **Watch my plan** shows a plan that has passed as a demonstration, before take-off.
+- **Plans are kept,** one for each kitchen. A saved order that can't be read, or doesn't have each
+  of its kitchen's dishes once, gives way to the order that the tickets came in, and costs nothing
+  else.
 
 ## The rules, and what's proved
 
@@ -117,6 +126,11 @@ or over a day, they all count as none.
 - The clock runs on through retries, and stops for a pause or when you leave the window.
 - The plan is a note to yourself. Dishes may be saved in any order. Pointing at a ticket, or tabbing
   to it, lights just the places that its dish can be seen from.
+- Either order wins the Bistro, which teaches the controls.
+- Start over and Kitchens don't ask before they throw away a flight.
+- The stars for par and for no retries may come from two flights.
+- If one record is damaged, they all count as none, and the player isn't told. The next win replaces
+  them, leaving a copy under `chef-records.unread`.
 - The shortest tap opens an ear for one tick.
 - A and D go by their place on the keyboard. R and P go by their letter, or by their place if the
   layout has no Latin letters.
