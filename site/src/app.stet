@@ -8,6 +8,7 @@ import ./planner { Planner }
 import ./records { Records }
 import ./restart
 import ./saved
+import ./saved_plans
 import ./scores
 import ./session { Session }
 import ./sound { Speaker, WebAudio }
@@ -28,7 +29,13 @@ claim before scores.add_result(level, flown) {
 
 claim never uses Pilot.choose_ears except [Session.tick]
 claim never uses Records.add except [scores.add_result]
-claim never uses Storage.set except [scores.add_result, saved.set_sound, saved.set_swapped]
+
+claim never uses Storage.set except [
+  scores.add_result,
+  saved.set_sound,
+  saved.set_swapped,
+  saved_plans.keep,
+]
 
 // No key, pad, timer or other button starts the player's kitchen over. Title and Success are only
 // shown when there's no flight to lose, and stop_watching only ends a demonstration.

@@ -7,6 +7,7 @@ import ./frames { seconds_between }
 import ./kitchen { Dish, Mistake }
 import ./levels { Level }
 import ./records
+import ./saved_plans
 import ./scores
 import ./session { Session }
 import ./sound { Speaker }
@@ -40,7 +41,7 @@ pub live result = records.result_of(@shift)
 
 pub fn open(chosen: Level) {
   @session.open(chosen)
-  @plan = @layout.mistakes
+  @plan = saved_plans.recall(chosen)
   clear_stage()
 }
 
@@ -81,7 +82,11 @@ pub fn pause() { @session.pause() }
 pub fn retry_landing() { @session.retry_landing() }
 pub fn return_to_repair() { @session.return_to_repair() }
 
-pub fn reorder_plan(move: sortable.Move<Dish>) { move.apply(edit @plan, mistake => mistake.dish) }
+pub fn reorder_plan(move: sortable.Move<Dish>) {
+  move.apply(edit @plan, mistake => mistake.dish)
+  saved_plans.keep(@level, @plan)
+}
+
 pub fn spotlight_on(dish: Dish?) { @spotlight = dish }
 
 pub fn label_in_plan(mistake: Mistake) -> Text {

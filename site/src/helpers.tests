@@ -1,6 +1,7 @@
 // Steps and questions that the page tests share.
 import test_tabs { BrowserTab, css, open_tab, wait }
 import ./boiler { Ears }
+import ./kitchen { Dish }
 import ./levels { Level }
 import ./pilot { Pilot, Step }
 import ./shift { Event, Shift }
@@ -18,6 +19,27 @@ pub fn start_planning() -> BrowserTab {
   tab = open_tab("/")
   tab.click("Play")
   tab
+}
+
+// Goes to a kitchen's planner, from the title or from another planner.
+pub fn enter(tab: BrowserTab, level: Level) {
+  if tab.count(css(".planner")) == 1 { tab.click("Kitchens") }
+  tab.click(css(".kitchens li:nth-child({Int(level) + 1}) button"))
+}
+
+pub fn tickets(tab: BrowserTab) -> List<Dish> {
+  tab.texts(css(".ticket .name")).map(name => {
+    Dish.all.first_where(it => name == it.ruined_name or name == it.saved_name) else panic("{name}")
+  })
+}
+
+// Moves a ticket by the keyboard.
+pub fn move_to_top(tab: BrowserTab, dish: Dish) {
+  place = tickets(tab).find(dish) else panic("there's no such ticket")
+  tab.focus("Move {dish.ruined_name}")
+  tab.press("space")
+  for _ in 0..place { tab.press("up") }
+  tab.press("space")
 }
 
 // Opens the first kitchen, with the clock running.

@@ -1,4 +1,5 @@
 // What a kitchen is made of, and what can go wrong in one.
+import json { Json }
 import ./geometry { Point, Rect }
 
 pub const width = 800
@@ -35,6 +36,8 @@ pub table Dish | severity: Severity | ruined_name: Str   | saved_name: Str {
   sauce        | :disaster          | "Burning sauce"    | "Silky sauce"
   roast        | :disaster          | "Blazing roast"    | "Tender roast"
 }
+
+Dish is Json
 
 // `place` is where the dish stands on its counter.
 pub data Mistake { key dish: Dish, place: Point }
