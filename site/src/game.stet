@@ -13,6 +13,7 @@ import ./session { Session }
 import ./sound { Speaker }
 import ./soundtrack
 import ./steam { Steam }
+import ./walkthrough
 
 var session = Session()
 pub var steam = Steam()
@@ -54,6 +55,7 @@ pub fn start_over() {
 fn clear_stage() {
   @steam = Steam()
   @spotlight = none
+  walkthrough.show_whole_plan()
 }
 
 pub fn show_title() {
@@ -64,6 +66,7 @@ pub fn show_title() {
 pub fn watch() {
   Speaker.wake()
   @session.hand_to_pilot(:watching)
+  walkthrough.show_whole_plan()
 }
 
 pub fn stop_watching() {
@@ -76,6 +79,7 @@ pub fn fly() {
   controls.forget_taps()
   @session.fly()
   @spotlight = none
+  walkthrough.show_whole_plan()
 }
 
 pub fn pause() { @session.pause() }
@@ -89,8 +93,8 @@ pub fn reorder_plan(move: sortable.Move<Dish>) {
 
 pub fn spotlight_on(dish: Dish?) { @spotlight = dish }
 
-pub fn label_in_plan(mistake: Mistake) -> Text {
-  if @unfixed.has(mistake) and @plan.find(mistake) is some(index) { "{index + 1}" } else { "✓" }
+pub fn label_in_plan(mistake: Mistake, ruined: [Mistake]) -> Text {
+  if ruined.has(mistake) and @plan.find(mistake) is some(index) { "{index + 1}" } else { "✓" }
 }
 
 task pause_when_away {

@@ -99,3 +99,5 @@ pub const to_the_cake: List<Step> = [:glare(:right), :pass(330, 190), :land(540,
 pub fn psi_shown(tab: BrowserTab) -> Int {
   tab.texts(css(".reading")).join("").to_int() else panic("the gauge has no number")
 }
+
+pub fn leg_name(tab: BrowserTab) -> Text { tab.texts(css(".leg-name")).join("") }

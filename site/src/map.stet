@@ -4,11 +4,12 @@ import ./game
 import ./geometry { Point }
 import ./kitchen { Mistake }
 import ./sight { Gaze }
+import ./walkthrough
 
 // Sight is the same in both directions, so an upright chef can see a dish from wherever the dish
 // could see him, looking left or right.
 pub view RefuelingSpots() {
-  for mistake in game.unfixed {
+  for mistake in walkthrough.ruined {
     eye = mistake.center()
     if game.spotlight is some(dish) and dish != mistake.dish { continue }
     <g class="refueling" data-dish={mistake.dish.name} transform="translate({eye.x} {-eye.y})">
@@ -37,12 +38,12 @@ pub view PlanLine(scale: F64) {
 pub view Pin(mistake: Mistake, scale: F64, height: F64) {
   <g
     class="pin {mistake.dish.severity.name}"
-    class.done={not game.unfixed.has(mistake)}
+    class.done={not walkthrough.ruined.has(mistake)}
     data-dish={mistake.dish.name}
     transform="translate({mistake.place.x} {-F64(mistake.place.y) - height}) scale({scale})"
   >
     <circle class="inked" r="15"/>
-    <text y="6.5">{game.label_in_plan(mistake)}</text>
+    <text y="6.5">{game.label_in_plan(mistake, walkthrough.ruined)}</text>
   </g>
 }
 

@@ -1,5 +1,6 @@
 // A plan is a kitchen's mistakes, in the order that the player means to save them.
 import ./kitchen { Dish, Mistake }
+import ./shift { Shift }
 
 // The plan that a saved order stands for. `tickets` are the kitchen's mistakes, as they came in.
 pub fn restore(order: [Dish], tickets: [Mistake]) -> List<Mistake> {
@@ -20,4 +21,49 @@ pub fn restore(order: [Dish], tickets: [Mistake]) -> List<Mistake> {
   is_whole = order.size == tickets.size and tickets.all(it => order.has(it.dish))
   if not is_whole { return tickets.list() }
   tickets.sorted_by(it => order.find(it.dish) else panic("a whole order has every dish"))
+}
+
+// `ruined` is the dishes that are still to save when the leg begins, in the plan's order.
+pub data Leg { number: Int, ruined: List<Mistake> }
+
+// The last leg has no dish, and goes to the dining room.
+pub fn Leg.goal(self) -> Mistake? { @ruined.first() }
+
+pub fn Leg.name(self, plan: [Mistake]) -> Text {
+  place = @goal().map(it => it.dish.ruined_name.lower_ascii()) else "dining room"
+  "Leg {@number} of {plan.size + 1}: to the {place}"
+}
+
+// What's left of the plan, at this point in a shift.
+pub fn legs(plan: [Mistake], shift: Shift) -> List<Leg> {
+  claim result.is_empty() == (shift.stance == :served)
+
+  // There's a leg with the number of each ruined dish's ticket, and one more, and they're in order.
+  claim if shift.stance != :served {
+    every number in 1..=plan.size + 1 {
+      result.any(leg => leg.number == number)
+        == (number > plan.size or shift.unfixed.has(plan[number - 1]))
+    }
+  }
+
+  claim every i in 1..result.size { result[i - 1].number < result[i].number }
+
+  // By a leg, the tickets above it have been saved, and no dish that he has saved has come back.
+  claim every leg in result {
+    1 <= leg.number <= plan.size + 1
+      and leg.ruined == plan[leg.number - 1..].filter(it => shift.unfixed.has(it))
+  }
+
+  if shift.stance == :served { return [] }
+  var found = List<Leg>()
+  for index in 0..=plan.size {
+    if index == plan.size or shift.unfixed.has(plan[index]) {
+      found.push(Leg {
+        number: index + 1,
+        ruined: plan[index..].filter(it => shift.unfixed.has(it)),
+      })
+    }
+  }
+
+  found
 }

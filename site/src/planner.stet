@@ -7,9 +7,12 @@ import ./game
 import ./kitchen { Dish, Mistake }
 import ./restart { LeaveKitchen, StartOver }
 import ./saved
+import ./stepper { Stepper }
+import ./walkthrough
 
 pub view Planner() {
   live has_begun = game.shift.ticks > 0
+  live has_legs = not walkthrough.legs.is_empty()
 
   <section class="planner paper" aria-label="Plan">
     <hgroup>
@@ -17,6 +20,7 @@ pub view Planner() {
       <h2>{game.level.title}</h2>
     </hgroup>
     <p>{game.level.advice}</p>
+    if @has_legs { <Stepper/> }
     <div class="tickets">
       <Sortable
         items={game.plan}
@@ -66,7 +70,7 @@ view Ticket(mistake: Mistake) {
     on.pointerleave={game.spotlight_on(none)}
   >
     <b class="order {@dish.severity.name}" class.done={not @is_ruined}>
-      {game.label_in_plan(mistake)}
+      {game.label_in_plan(mistake, game.unfixed)}
     </b>
     <svg viewBox="-56 -84 116 88" aria-hidden="true">
       <DishPicture dish={@dish} is_ruined={@is_ruined}/>

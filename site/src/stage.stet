@@ -9,6 +9,7 @@ import ./glare { Beam, Glare }
 import ./map { Pin, PlanLine, RefuelingSpots }
 import ./scenery { BackWall, City }
 import ./station { Station }
+import ./walkthrough
 
 var camera = Camera.showing_all_of(game.layout)
 
@@ -44,7 +45,7 @@ pub view Stage() {
       for i, block in game.layout.blocks key i { <BlockPicture block={block}/> }
       <Carpet layout={game.layout}/>
       for mistake in game.layout.mistakes {
-        <Station mistake={mistake} is_ruined={game.unfixed.has(mistake)}/>
+        <Station mistake={mistake} is_ruined={walkthrough.ruined.has(mistake)}/>
       }
       if game.screen == :planning {
         scale = @camera.label_scale()

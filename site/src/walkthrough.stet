@@ -1,0 +1,24 @@
+// The leg of the plan that the player is looking at.
+import ./game
+import ./plan { Leg }
+
+// A place in `legs`, or none for the whole plan. Moving a ticket never changes how many there are.
+var position: Int? = none
+
+pub live legs = plan.legs(game.plan, game.shift)
+pub live leg: Leg? = @position.map(it => @legs[it])
+pub live is_at_last_leg = @position == @legs.size - 1
+
+// The dishes that look ruined in the tower.
+pub live ruined = @leg?.ruined else game.unfixed
+
+pub fn show_whole_plan() { @position = none }
+
+pub fn step_forward() {
+  if not @is_at_last_leg { @position = @position.map(it => it + 1) else 0 }
+}
+
+// The whole plan comes before its first leg.
+pub fn step_back() {
+  @position = if @position is some(index) and index > 0 { index - 1 } else { none }
+}

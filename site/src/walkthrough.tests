@@ -1,0 +1,98 @@
+import test_tabs { BrowserTab, css }
+import ./helpers { Silence, fly, leg_name, move_to_top, start_flying, start_planning, to_the_cake }
+import ./kitchen { Dish }
+import ./routes
+import ./sound { Speaker }
+
+with test_tabs, Speaker = Silence {}
+
+// The dishes that have such a thing drawn for them.
+fn drawn(tab: BrowserTab, selector: Str) -> List<Dish> {
+  Dish.all.filter(it => tab.count(css("{selector}[data-dish={it.name}]")) == 1)
+}
+
+fn expect_ruined(tab: BrowserTab, dishes: [Dish]) {
+  for selector in [".station.ruined", ".refueling", ".pin:not(.done)"] {
+    expect drawn(tab, selector) == dishes
+  }
+}
+
+test "each leg shows the tower as it will be then, and moving a ticket redraws it" {
+  set_time_limit(120s)
+  tab = start_planning()
+
+  // The pointer was left where Play had been, which is over a ticket.
+  tab.hover("Take off")
+  expect leg_name(tab) == "The whole plan: 3 legs"
+  expect_ruined(tab, [:cake, :sauce])
+  tab.click("Next leg")
+  expect leg_name(tab) == "Leg 1 of 3: to the fallen cake"
+  expect_ruined(tab, [:cake, :sauce])
+  tab.click("Next leg")
+  expect leg_name(tab) == "Leg 2 of 3: to the burning sauce"
+  expect_ruined(tab, [:sauce])
+  tab.click("Next leg")
+  expect leg_name(tab) == "Leg 3 of 3: to the dining room"
+  expect_ruined(tab, [])
+  tab.click("Previous leg")
+  move_to_top(tab, :sauce)
+  expect leg_name(tab) == "Leg 2 of 3: to the fallen cake"
+
+  // A ticket that has the focus dims the other dishes.
+  tab.focus("Take off")
+  expect_ruined(tab, [:cake])
+  tab.click("Whole plan")
+  expect_ruined(tab, [:cake, :sauce])
+}
+
+test "the keyboard steps to either end, and stays there" {
+  tab = start_planning()
+  tab.focus("Next leg")
+  for _ in 0..5 { tab.press("enter") }
+  expect leg_name(tab) == "Leg 3 of 3: to the dining room" and tab.is_focused("Next leg")
+  tab.press("shift+tab")
+  for _ in 0..5 { tab.press("space") }
+  expect leg_name(tab) == "The whole plan: 3 legs" and tab.is_focused("Previous leg")
+}
+
+test "a dish of an earlier leg gives no light, even when its ticket is pointed at" {
+  tab = start_planning()
+  for _ in 0..2 { tab.click("Next leg") }
+  tab.hover(css(".name", text: "Fallen cake"))
+  expect drawn(tab, ".refueling") == []
+  tab.hover(css(".name", text: "Burning sauce"))
+  expect drawn(tab, ".refueling") == [:sauce]
+}
+
+test "a leg isn't shown outside the planner, which opens with the whole plan" {
+  (leave, come_back) = each(("Take off", "Pause"), ("Show me", "Stop"), ("Kitchens", "Play"))
+  tab = start_planning()
+  for _ in 0..3 { tab.click("Next leg") }
+  tab.click(leave)
+  expect drawn(tab, ".station.ruined") == [:cake, :sauce] and drawn(tab, ".pin.done") == []
+  tab.click(come_back)
+  expect leg_name(tab) == "The whole plan: 3 legs"
+}
+
+test "a dish that was saved out of turn has no leg, and the others keep their numbers" {
+  set_time_limit(120s)
+  tab = test_tabs.open_tab("/")
+  tab.store(:local, "chef-plan-bistro", `["sauce","cake"]`)
+  for name in ["Play", "Take off"] { tab.click(name) }
+  fly(tab, to_the_cake)
+  for name in ["Pause", "Next leg"] { tab.click(name) }
+  expect leg_name(tab) == "Leg 1 of 3: to the burning sauce"
+  expect_ruined(tab, [:sauce])
+  tab.click("Next leg")
+  expect leg_name(tab) == "Leg 3 of 3: to the dining room"
+  tab.click("Start over")
+  expect leg_name(tab) == "The whole plan: 3 legs"
+}
+
+test "once dinner is served, there's nothing left to plan" {
+  set_time_limit(120s)
+  tab = start_flying()
+  fly(tab, routes.route(:bistro))
+  tab.press("p")
+  expect tab.is_visible("Resume") and not tab.is_visible("Next leg") and leg_name(tab) == ""
+}
