@@ -9,6 +9,7 @@
   --tomato: #c8362b;
   --basil: #26734d;
   --butter: #ffc94d;
+  --refuel: #0b6bff;
   --night: #1b1b3a;
   --pad-height: clamp(68px, 100vh - 240px, 104px);
   --pad-margin: 20px;

@@ -1,5 +1,8 @@
 .refueling { fill: #ffe27a; fill-opacity: 0.42 }
 
+.stretch { stroke: var(--refuel); stroke-width: calc(9px * var(--scale)) }
+.stretch :first-child { stroke: #fff; stroke-width: calc(13px * var(--scale)) }
+
 .plan-line {
   fill: none;
   stroke: var(--ink);

@@ -21,6 +21,16 @@ pub view RefuelingSpots() {
   }
 }
 
+// Each mark lies under the range of his middle. It's drawn twice, for a white edge.
+pub view RefuelingMarks(scale: F64) {
+  <g style.--scale="{scale}">
+    for i, stretch in walkthrough.stretches key i {
+      path = "M {stretch.left} {-stretch.y} H {stretch.right}"
+      <g class="stretch"><path d={path}/><path d={path}/></g>
+    }
+  </g>
+}
+
 // A line from the chef, through the dishes that are left, to the dining room.
 pub view PlanLine(scale: F64) {
   live room = game.layout.dining_room

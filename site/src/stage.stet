@@ -6,7 +6,7 @@ import ./dining_room { Carpet, DiningRoom }
 import ./frames { seconds_between }
 import ./game
 import ./glare { Beam, Glare }
-import ./map { Pin, PlanLine, RefuelingSpots }
+import ./map { Pin, PlanLine, RefuelingMarks, RefuelingSpots }
 import ./scenery { BackWall, City }
 import ./station { Station }
 import ./walkthrough
@@ -49,6 +49,7 @@ pub view Stage() {
       }
       if game.screen == :planning {
         scale = @camera.label_scale()
+        <RefuelingMarks scale={scale}/>
         <PlanLine scale={scale}/>
         for mistake in game.plan {
           <Pin mistake={mistake} scale={scale} height={75.0 + 15.0 * scale}/>

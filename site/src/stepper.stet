@@ -15,6 +15,15 @@ pub view Stepper() {
           "The whole plan: {walkthrough.legs.size.with_noun("leg", "legs")}"
         }
       </b>
+      <small class="leg-note">
+        if walkthrough.stretches.is_empty() {
+          "There's nowhere to refuel."
+        } else if @is_whole {
+          "At first, refuel on the blue marks."
+        } else {
+          "Refuel on the blue marks."
+        }
+      </small>
     </p>
     // A button that was really disabled would drop the keyboard's focus at either end.
     <button aria-label="Previous leg" aria-disabled={@is_whole} on.click={walkthrough.step_back()}>

@@ -1,6 +1,7 @@
 // The leg of the plan that the player is looking at.
 import ./game
 import ./plan { Leg }
+import ./refueling
 
 // A place in `legs`, or none for the whole plan. Moving a ticket never changes how many there are.
 var position: Int? = none
@@ -11,6 +12,7 @@ pub live is_at_last_leg = @position == @legs.size - 1
 
 // The dishes that look ruined in the tower.
 pub live ruined = @leg?.ruined else game.unfixed
+pub live stretches = refueling.stretches(@ruined, game.layout.blocks)
 
 pub fn show_whole_plan() { @position = none }
 

@@ -45,6 +45,33 @@ test "each leg shows the tower as it will be then, and moving a ticket redraws i
   expect_ruined(tab, [:cake, :sauce])
 }
 
+fn marks(tab: BrowserTab) -> List<Text> {
+  count = tab.count(css(".stretch"))
+  List
+    .filled_by(
+      count,
+      i => tab.attribute(css(".stretch:nth-child({i + 1}) :last-child"), "d") else "",
+    )
+    .sorted()
+}
+
+test "each leg marks where he could refuel, and the whole plan has its first leg's marks" {
+  set_time_limit(120s)
+  for_cake: List<Text> = ["M 24 0 H 259", "M 407 -70 H 469", "M 631 -70 H 776"]
+  for_sauce: List<Text> = ["M 211 -360 H 353", "M 24 -360 H 49"]
+  tab = start_planning()
+  expect marks(tab) == (for_cake + for_sauce).sorted()
+  tab.click("Next leg")
+  expect marks(tab) == (for_cake + for_sauce).sorted()
+  tab.click("Next leg")
+  expect marks(tab) == for_sauce and not tab.is_visible("There's nowhere to refuel.")
+  tab.click("Next leg")
+  expect marks(tab) == [] and tab.is_visible("There's nowhere to refuel.")
+  tab.click("Previous leg")
+  move_to_top(tab, :sauce)
+  expect marks(tab) == for_cake
+}
+
 test "the keyboard steps to either end, and stays there" {
   tab = start_planning()
   tab.focus("Next leg")
