@@ -3,6 +3,8 @@
 
 pub data Point { x: Int, y: Int }
 
+pub fn Point.distance_to(self, other: Point) -> F64 { F64(other.x - @x).hypot(F64(other.y - @y)) }
+
 // A rectangle includes its edges, so no line slips through the seam between two of them.
 pub data Rect { left: Int, right: Int, bottom: Int, top: Int } where left <= right and bottom <= top
 

@@ -11,6 +11,16 @@
   stroke-linecap: round;
 }
 
+.has-leg .plan-line { stroke-opacity: 0.35 }
+
+.leg-line {
+  fill: none;
+  stroke: var(--ink);
+  stroke-width: calc(5px * var(--scale));
+  stroke-linecap: round;
+  stroke-linejoin: round;
+}
+
 .pin circle { fill: var(--tone) }
 .pin text { font: 800 19px var(--font-sans); fill: var(--ink); text-anchor: middle }
 

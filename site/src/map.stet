@@ -31,19 +31,17 @@ pub view RefuelingMarks(scale: F64) {
   </g>
 }
 
-// A line from the chef, through the dishes that are left, to the dining room.
+// The whole line is dotted, and the leg that's shown is drawn over it.
 pub view PlanLine(scale: F64) {
-  live room = game.layout.dining_room
-  live stops = [game.gaze.eye]
-    + game.plan.filter(it => game.unfixed.has(it)).map(it => it.center())
-    + [Point { x: (@room.left + @room.right) / 2, y: @room.y + 24 }]
-
-  <polyline
-    class="plan-line"
-    style.--scale="{scale}"
-    points={@stops.map(it => "{it.x},{-it.y}").join(" ")}
-  />
+  <g class.has-leg={walkthrough.leg is not none} style.--scale="{scale}">
+    for i, line in walkthrough.lines key i {
+      <polyline class="plan-line" points={svg_points(line)}/>
+    }
+    if walkthrough.leg_line is some(line) { <polyline class="leg-line" points={svg_points(line)}/> }
+  </g>
 }
+
+fn svg_points(line: [Point]) -> Text { line.map(it => "{it.x},{-it.y}").join(" ") }
 
 pub view Pin(mistake: Mistake, scale: F64, height: F64) {
   <g

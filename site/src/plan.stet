@@ -1,6 +1,8 @@
 // A plan is a kitchen's mistakes, in the order that the player means to save them.
+import ./geometry { Point }
 import ./kitchen { Dish, Mistake }
 import ./shift { Shift }
+import ./wayfinder
 
 // The plan that a saved order stands for. `tickets` are the kitchen's mistakes, as they came in.
 pub fn restore(order: [Dish], tickets: [Mistake]) -> List<Mistake> {
@@ -66,4 +68,12 @@ pub fn legs(plan: [Mistake], shift: Shift) -> List<Leg> {
   }
 
   found
+}
+
+// Each leg's part of the line from the chef, through the dishes that are left, to the dining room.
+pub fn lines(remaining: [Leg], shift: Shift) -> List<List<Point>> {
+  room = shift.kitchen.dining_room
+  guests = Point { x: (room.left + room.right) / 2, y: room.y + 24 }
+  stops = [shift.body.gaze().eye] + remaining.map(leg => leg.goal()?.center() else guests)
+  List.filled_by(remaining.size, i => wayfinder.path(shift.kitchen, stops[i], stops[i + 1]))
 }

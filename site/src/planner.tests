@@ -9,7 +9,13 @@ import ./sound { Speaker }
 with test_tabs, Speaker = Silence {}
 
 fn tickets(tab: BrowserTab) -> List<Text> { tab.texts(css(".ticket .name")) }
-fn plan_line(tab: BrowserTab) -> Text? { tab.attribute(css(".plan-line"), "points") }
+
+// Each leg's part of the line.
+fn plan_line(tab: BrowserTab) -> List<Text> {
+  List.filled_by(tab.count(css(".plan-line")), i => {
+    tab.attribute(css(".plan-line:nth-child({i + 1})"), "points") else ""
+  })
+}
 
 test "nothing happens until he takes off" {
   tab = start_planning()
@@ -23,11 +29,16 @@ test "moving a ticket changes the line and the numbers on both maps" {
   tab = start_planning()
   expect tickets(tab) == ["Fallen cake", "Burning sauce"]
   expect tab.texts(css(".ticket .rate")) == ["+18 psi/s", "+30 psi/s"]
-  expect plan_line(tab) == "140,-36 550,-94 130,-384 590,-704"
+  expect plan_line(tab)
+    == ["140,-36 355,-170 550,-94", "550,-94 405,-460 130,-384", "130,-384 305,-780 590,-704"]
   tab.focus(css("li:first-child button"))
   for key in ["space", "down", "space"] { tab.press(key) }
   expect tickets(tab) == ["Burning sauce", "Fallen cake"]
-  expect plan_line(tab) == "140,-36 130,-384 550,-94 590,-704"
+  expect plan_line(tab) == [
+    "140,-36 405,-263 405,-460 130,-384",
+    "130,-384 405,-460 550,-94",
+    "550,-94 305,-575 305,-780 590,-704",
+  ]
   expect tab.texts(css(".pin[data-dish=cake]")) == ["2"]
   tab.click("Take off")
   expect tab.texts(css(".minimap .pin[data-dish=sauce]")) == ["1"]
@@ -99,7 +110,8 @@ test "a pause holds him in mid-air, and shows what's left to do" {
   wait(2s)
   expect chef_pose(tab) == pose
   expect tickets(tab) == ["Perfect cake", "Burning sauce"]
-  expect (plan_line(tab) else "").split(' ').list()[1..] == ["130,-384", "590,-704"]
+  chef = "{pose.x.round()},{-pose.y.round()}"
+  expect plan_line(tab) == ["{chef} 405,-460 130,-384", "130,-384 305,-780 590,-704"]
   expect tab.texts(css(".pin")) == ["✓", "2"] and tab.count(css(".refueling")) == 1
   tab.click("Resume")
   expect tab.texts(css(".time")) == time

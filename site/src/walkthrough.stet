@@ -14,6 +14,9 @@ pub live is_at_last_leg = @position == @legs.size - 1
 pub live ruined = @leg?.ruined else game.unfixed
 pub live stretches = refueling.stretches(@ruined, game.layout.blocks)
 
+pub live lines = plan.lines(@legs, game.shift)
+pub live leg_line = @position.map(it => @lines[it])
+
 pub fn show_whole_plan() { @position = none }
 
 pub fn step_forward() {

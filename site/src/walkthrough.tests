@@ -72,6 +72,18 @@ test "each leg marks where he could refuel, and the whole plan has its first leg
   expect marks(tab) == for_cake
 }
 
+test "a leg's part of the line stands out, and goes over the top of the pâtisserie's glass" {
+  tab = test_tabs.open_tab("/")
+  helpers.enter(tab, :patisserie)
+  expect tab.count(css(".plan-line")) == 4 and tab.count(css(".leg-line")) == 0
+  tab.click("Next leg")
+  expect tab.attribute(css(".leg-line"), "points")
+    == "140,-36 225,-383 225,-580 285,-1280 451,-1280 460,-984"
+  for _ in 0..3 { tab.click("Next leg") }
+  expect tab.attribute(css(".leg-line"), "points")
+    == tab.attribute(css(".plan-line:nth-child(4)"), "points")
+}
+
 test "the keyboard steps to either end, and stays there" {
   tab = start_planning()
   tab.focus("Next leg")
@@ -122,4 +134,5 @@ test "once dinner is served, there's nothing left to plan" {
   fly(tab, routes.route(:bistro))
   tab.press("p")
   expect tab.is_visible("Resume") and not tab.is_visible("Next leg") and leg_name(tab) == ""
+  expect tab.count(css(".plan-line")) == 0
 }

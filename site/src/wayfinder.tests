@@ -1,10 +1,8 @@
-// Finds the autopilot a way between any two places to stand, so that tests can fly any order.
 import ./boiler
 import ./flight
-import ./geometry { Point, Rect }
-import ./kitchen { Block, Kitchen, Mistake }
+import ./kitchen { Block, Mistake }
 import ./levels { Level }
-import ./pilot { Pilot, Step }
+import ./pilot { Pilot }
 import ./routes
 import ./shift { Shift }
 
@@ -20,76 +18,6 @@ pub fn perches(level: Level) -> List<Point> {
   }
 
   spots
-}
-
-// A way keeps this far from anything solid, and turns a little farther out.
-const clearance = 50
-const turning_room = 75
-
-// The autopilot turns a little short of each point, so a way stays this far above a floor.
-const headroom = 100
-
-fn grown(rect: Rect, margin: Int) -> Rect {
-  Rect {
-    left: rect.left - margin,
-    right: rect.right + margin,
-    bottom: rect.bottom - margin,
-    top: rect.top + margin,
-  }
-}
-
-fn is_clear(layout: Kitchen, from: Point, to: Point) -> Bool {
-  not layout.blocks.any(it => {
-    it.material.stops_chef and grown(it.rect, clearance).is_crossed(from, to)
-  })
-}
-
-fn turning_points(layout: Kitchen) -> List<Point> {
-  var points = List<Point>()
-  for block in layout.blocks.filter(it => it.material.stops_chef) {
-    for x in [block.rect.left - turning_room, block.rect.right + turning_room] {
-      for y in [block.rect.bottom - turning_room, block.rect.top + headroom] {
-        if 0 < x < kitchen.width and 0 < y < layout.height { points.push(Point { x, y }) }
-      }
-    }
-  }
-
-  points
-}
-
-// The autopilot goes sideways faster than it climbs, so extra points keep it on a long line.
-fn along(from: Point, to: Point) -> List<Step> {
-  parts = (to.y - from.y).abs() / 250 + 1
-  List.filled_by(parts, i => {
-    Step.pass(
-      from.x + (to.x - from.x) * (i + 1) / parts,
-      from.y + (to.y - from.y) * (i + 1) / parts,
-    )
-  })
-}
-
-data Trail { end: Point, length: F64 = 0.0, steps: List<Step> }
-
-// The shortest way round the corners, from standing at `from` to standing at `to`.
-pub fn way(layout: Kitchen, from: Point, to: Point) -> List<Step> {
-  start = Point { ..from, y: from.y + headroom }
-  goal = Point { ..to, y: to.y + headroom }
-  var unreached = turning_points(layout) + [start, goal]
-  var trails: List<Trail> = [Trail { end: start, steps: [:pass(start.x, start.y)] }]
-  loop {
-    trails.sort_by(it => -it.length.to_int_clamped())
-    trail = trails.pop() else panic("there's no way from {from.x} {from.y} to {to.x} {to.y}")
-    if trail.end == goal { return trail.steps + [Step.land(to.x, to.y)] }
-    if not unreached.has(trail.end) { continue }
-    unreached.retain(it => it != trail.end)
-    for next in unreached.filter(it => is_clear(layout, trail.end, it)) {
-      trails.push(Trail {
-        end: next,
-        length: trail.length + F64(next.x - trail.end.x).hypot(F64(next.y - trail.end.y)),
-        steps: trail.steps + along(trail.end, next),
-      })
-    }
-  }
 }
 
 pub type Trip = arrived | ran_dry | went_astray
@@ -135,4 +63,54 @@ test "with endless steam, the autopilot gets from any perch to any other" {
       expect follow(edit shift, way(level.kitchen(), from, to)) == :arrived
     }
   }
+}
+
+// This steps along the line, and shares nothing with the test that the wayfinder uses.
+fn touches_a_solid(layout: Kitchen, line: [Point]) -> Bool {
+  for i in 1..line.size {
+    (from, to) = (line[i - 1], line[i])
+    steps = max((to.x - from.x).abs(), (to.y - from.y).abs()) / 4 + 1
+    for step in 0..=steps {
+      (x, y) = (from.x + (to.x - from.x) * step / steps, from.y + (to.y - from.y) * step / steps)
+      for block in layout.blocks {
+        rect = block.rect
+        is_inside = rect.left <= x <= rect.right and rect.bottom <= y <= rect.top
+        if is_inside and block.material != :laundry { return true }
+      }
+    }
+  }
+
+  false
+}
+
+test "there's a clear line between any two dishes, and to each from wherever he could be paused" {
+  set_time_limit(120s)
+  layout = Level.all[each(0..5)].kitchen()
+  goals = layout.mistakes.map(it => it.center())
+    + [Point { x: layout.dining_room.left + 210, y: layout.dining_room.y + 24 }]
+
+  // These put him hard against every side and corner of every block.
+  xs = Set.of(layout.blocks.flat_map(it => [it.rect.left - 24, it.rect.right + 24]) + [400])
+  ys = Set.of(layout.blocks.flat_map(it => [it.rect.bottom - 36, it.rect.top + 36]))
+  var starts = copy goals
+  for x in xs {
+    for y in ys {
+      is_indoors = 0 < x < kitchen.width and 0 < y < layout.height
+      if is_indoors and flight.obstacle(F64(x), F64(y), layout.blocks) is none {
+        starts.push(Point { x, y })
+      }
+    }
+  }
+
+  for from in starts {
+    for to in goals {
+      line = path(layout, from, to)
+      expect line.first() == from and line.last() == to and not touches_a_solid(layout, line)
+    }
+  }
+}
+
+test "a line goes straight through laundry" {
+  (toast, above) = (Point { x: 715, y: 24 }, Point { x: 715, y: 300 })
+  expect path(Level.brasserie.kitchen(), above, toast) == [above, toast]
 }
