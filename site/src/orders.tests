@@ -10,7 +10,7 @@ import ./routes
 import ./shift { Shift }
 import ./wayfinder { follow }
 
-type Order = List<Dish>
+pub type Order = List<Dish>
 
 fn ruined(shift: Shift) -> Order { shift.unfixed.map(it => it.dish) }
 
@@ -56,7 +56,7 @@ type Search {
   known_wins: Map<Situation, List<Order>> = Map(),
 }
 
-fn winning_orders(level: Level) -> List<Order> {
+pub fn winning_orders(level: Level) -> List<Order> {
   perches = wayfinder.perches(level)
   ways = perches.map(from => perches.map(to => wayfinder.way(level.kitchen(), from, to)))
   var search = Search { perches, ways }

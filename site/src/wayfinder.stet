@@ -1,7 +1,12 @@
 // Finds a way round everything solid, for the plan's line and for the autopilot.
+import ./boiler
+import ./flight
 import ./geometry { Point, Rect }
 import ./kitchen { Kitchen }
-import ./pilot { Step }
+import ./levels { Level }
+import ./pilot { Pilot, Step }
+import ./routes
+import ./shift { Shift }
 
 // A way keeps this far from anything solid, and turns a little farther out.
 const clearance = 50
@@ -109,4 +114,35 @@ pub fn way(layout: Kitchen, from: Point, to: Point) -> List<Step> {
   var steps: List<Step> = [:pass(start.x, start.y)]
   for i in 1..line.size { steps += along(line[i - 1], line[i]) }
   steps + [Step.land(to.x, to.y)]
+}
+
+// The places where it lands: the start, each dish, and wherever the demonstration stops to refuel.
+// The dining room comes last.
+pub fn perches(level: Level) -> List<Point> {
+  layout = level.kitchen()
+  var spots: List<Point> = [layout.start] + layout.mistakes.map(it => it.place)
+  for step in routes.route(level) {
+    if step is :land(x, y) and not spots.any(it => it.y == y and (it.x - x).abs() < 50) {
+      spots.push(Point { x, y })
+    }
+  }
+
+  spots
+}
+
+pub type Trip = arrived | ran_dry | went_astray
+
+// Flies until the steps are done, the shift is over, or he's on the ground with no steam.
+pub fn follow(edit shift: Shift, steps: List<Step>) -> Trip {
+  var pilot = Pilot(steps), has_run_dry = false
+  for _ in 0..30 * flight.ticks_per_second {
+    if shift.stance is :crashed(_) { break }
+    ears = pilot.choose_ears(shift)
+    if pilot.is_finished() or shift.stance is :served | :boiled_over { return :arrived }
+    if shift.pressure < 2 * boiler.ear_flow { has_run_dry = true }
+    if shift.stance == :standing and shift.pressure == 0 { break }
+    _ = shift.tick(ears)
+  }
+
+  if has_run_dry { :ran_dry } else { :went_astray }
 }

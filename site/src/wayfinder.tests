@@ -1,41 +1,4 @@
-import ./boiler
-import ./flight
 import ./kitchen { Block, Mistake }
-import ./levels { Level }
-import ./pilot { Pilot }
-import ./routes
-import ./shift { Shift }
-
-// The places where it lands: the start, each dish, and wherever the demonstration stops to refuel.
-// The dining room comes last.
-pub fn perches(level: Level) -> List<Point> {
-  layout = level.kitchen()
-  var spots: List<Point> = [layout.start] + layout.mistakes.map(it => it.place)
-  for step in routes.route(level) {
-    if step is :land(x, y) and not spots.any(it => it.y == y and (it.x - x).abs() < 50) {
-      spots.push(Point { x, y })
-    }
-  }
-
-  spots
-}
-
-pub type Trip = arrived | ran_dry | went_astray
-
-// Flies until the steps are done, the shift is over, or he's on the ground with no steam.
-pub fn follow(edit shift: Shift, steps: List<Step>) -> Trip {
-  var pilot = Pilot(steps), has_run_dry = false
-  for _ in 0..30 * flight.ticks_per_second {
-    if shift.stance is :crashed(_) { break }
-    ears = pilot.choose_ears(shift)
-    if pilot.is_finished() or shift.stance is :served | :boiled_over { return :arrived }
-    if shift.pressure < 2 * boiler.ear_flow { has_run_dry = true }
-    if shift.stance == :standing and shift.pressure == 0 { break }
-    _ = shift.tick(ears)
-  }
-
-  if has_run_dry { :ran_dry } else { :went_astray }
-}
 
 // The same kitchen made of glass, with a disaster far off in every direction, so he never runs dry.
 fn with_endless_steam(layout: Kitchen, start: Point) -> Shift {
@@ -113,4 +76,38 @@ test "there's a clear line between any two dishes, and to each from wherever he 
 test "a line goes straight through laundry" {
   (toast, above) = (Point { x: 715, y: 24 }, Point { x: 715, y: 300 })
   expect path(Level.brasserie.kitchen(), above, toast) == [above, toast]
+}
+
+// Places all along every floor, with the very ends, and those that are hard against a wall.
+pub fn standing_spots(layout: Kitchen) -> List<Point> {
+  var spots = List<Point>()
+  for block in layout.blocks.filter(it => it.material.stops_chef and it.rect.top < layout.height) {
+    (left, right, y) = (block.rect.left - 23, block.rect.right + 23, block.rect.top)
+    free = List.filled_by(kitchen.width, x => x).filter(x => {
+      left <= x <= right and flight.obstacle(F64(x), F64(y + 36), layout.blocks) is none
+    })
+
+    for x in free {
+      if x % 70 == 0 or not free.has(x - 1) or not free.has(x + 1) { spots.push(Point { x, y }) }
+    }
+  }
+
+  spots
+}
+
+test "with endless steam, the autopilot gets to the perches from wherever a player may have landed" {
+  set_time_limit(120s)
+  level = Level.all[each(0..5)]
+  var missed = List<(Point, Point)>()
+  for from in standing_spots(level.kitchen()) {
+    for to in perches(level) {
+      var shift = with_endless_steam(level.kitchen(), from)
+      if follow(edit shift, way(level.kitchen(), from, to)) != :arrived { missed.push((from, to)) }
+    }
+  }
+
+  // From the far end of the Bistro's counter, the way to the start is so flat that he scrapes along
+  // the top. He never needs that trip, since he can see the cake from where he is.
+  scraped = [700, 770, 776].map(x => (Point { x, y: 70 }, level.kitchen().start))
+  expect missed == if level == :bistro { scraped } else { [] }
 }
