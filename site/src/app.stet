@@ -14,6 +14,7 @@ import ./session { Session }
 import ./sound { Speaker, WebAudio }
 import ./stage { Stage }
 import ./title { Title }
+import ./trial
 
 with Speaker = WebAudio {}
 
@@ -27,7 +28,9 @@ claim before scores.add_result(level, flown) {
   }
 }
 
-claim never uses Pilot.choose_ears except [Session.tick]
+// A test only reads the player's shift, and all that comes back from it is a verdict.
+claim never uses Pilot.choose_ears except [Session.tick, trial.try_plan]
+
 claim never uses Records.add except [scores.add_result]
 
 claim never uses Storage.set except [
@@ -48,6 +51,11 @@ claim never uses Session.open except [
 ]
 
 claim never uses Session.new except [game.session]
+
+// Nothing in the planner moves him or costs a retry, so a plan is free to look at, test and watch.
+claim never uses Session.tick except [game.play]
+claim never uses Session.retry_landing except [hear_key, Hud, Outcome]
+claim never uses Session.return_to_repair except [Outcome]
 
 fn hear_key(event: KeyEvent) {
   if event.ctrl or event.meta or event.alt { return }

@@ -43,12 +43,14 @@ pub live result = records.result_of(@shift)
 pub fn open(chosen: Level) {
   @session.open(chosen)
   @plan = saved_plans.recall(chosen)
+  walkthrough.forget_verdict()
   clear_stage()
 }
 
 // The plan is kept, since the player may only want to fly it better.
 pub fn start_over() {
   @session.open(@level)
+  walkthrough.forget_verdict()
   clear_stage()
 }
 
@@ -79,6 +81,7 @@ pub fn fly() {
   controls.forget_taps()
   @session.fly()
   @spotlight = none
+  walkthrough.forget_verdict()
   walkthrough.show_whole_plan()
 }
 
@@ -89,6 +92,7 @@ pub fn return_to_repair() { @session.return_to_repair() }
 pub fn reorder_plan(move: sortable.Move<Dish>) {
   move.apply(edit @plan, mistake => mistake.dish)
   saved_plans.keep(@level, @plan)
+  walkthrough.forget_verdict()
 }
 
 pub fn spotlight_on(dish: Dish?) { @spotlight = dish }

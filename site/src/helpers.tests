@@ -68,6 +68,11 @@ pub fn chef_pose(tab: BrowserTab) -> Pose {
 // Plays these steps from the start of a kitchen, on the page's own keys. The autopilot watches a
 // copy of the shift, so the page has to keep in step with the rules for the flight to work.
 pub fn fly(tab: BrowserTab, steps: List<Step>, level: Level = :bistro) {
+  fly_and_look(tab, steps, level, _ => {})
+}
+
+// `look` is shown the autopilot's copy each time that the page has caught up with it.
+pub fn fly_and_look(tab: BrowserTab, steps: List<Step>, level: Level, look: fn(Shift)) {
   var shift = Shift(level.kitchen()), pilot = Pilot(steps), held = Ears {}
   while shift.is_running() and not pilot.is_finished() {
     ears = pilot.choose_ears(shift)
@@ -83,6 +88,7 @@ pub fn fly(tab: BrowserTab, steps: List<Step>, level: Level = :bistro) {
     }
 
     wait(50ms)
+    look(shift)
   }
 
   set_key(tab, "left", held.left, false)

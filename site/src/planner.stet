@@ -8,6 +8,7 @@ import ./kitchen { Dish, Mistake }
 import ./restart { LeaveKitchen, StartOver }
 import ./saved
 import ./stepper { Stepper }
+import ./tester { Tester }
 import ./walkthrough
 
 pub view Planner() {
@@ -48,6 +49,7 @@ pub view Planner() {
       }
       <LeaveKitchen/>
     </div>
+    if @has_legs { <Tester has_begun={@has_begun}/> }
     <Settings/>
   </section>
 }

@@ -1,10 +1,13 @@
-// The leg of the plan that the player is looking at.
+// The leg of the plan that the player is looking at, and the verdict of its test.
 import ./game
 import ./plan { Leg }
 import ./refueling
+import ./trial { Verdict }
 
 // A place in `legs`, or none for the whole plan. Moving a ticket never changes how many there are.
 var position: Int? = none
+
+pub var verdict: Verdict? = none
 
 pub live legs = plan.legs(game.plan, game.shift)
 pub live leg: Leg? = @position.map(it => @legs[it])
@@ -27,3 +30,10 @@ pub fn step_forward() {
 pub fn step_back() {
   @position = if @position is some(index) and index > 0 { index - 1 } else { none }
 }
+
+pub fn test_plan() {
+  @verdict = trial.try_plan(game.level, game.plan, game.shift)
+  if @verdict is some(:gave_up(legs_flown)) { @position = legs_flown }
+}
+
+pub fn forget_verdict() { @verdict = none }

@@ -134,5 +134,5 @@ test "once dinner is served, there's nothing left to plan" {
   fly(tab, routes.route(:bistro))
   tab.press("p")
   expect tab.is_visible("Resume") and not tab.is_visible("Next leg") and leg_name(tab) == ""
-  expect tab.count(css(".plan-line")) == 0
+  expect tab.count(css(".plan-line")) == 0 and not tab.is_visible("Test my plan")
 }

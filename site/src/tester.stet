@@ -1,0 +1,34 @@
+// The button that has the autopilot try the plan, and what came of that.
+import ./game
+import ./walkthrough
+
+pub view Tester(has_begun: Bool) {
+  live pilot = if has_begun {
+    "Starting from where Retry would put him, the autopilot"
+  } else {
+    "The autopilot"
+  }
+
+  <div class="tester" id="tester">
+    <div class="row">
+      <button on.click={test_plan()}>"Test my plan"</button>
+    </div>
+    <p class="verdict" class.passed={walkthrough.verdict is some(:served(_))} role="status">
+      match walkthrough.verdict {
+        none => {}
+        some(:served(_)) => "{@pilot} served dinner."
+        some(:gave_up(legs_flown)) => {
+          leg = walkthrough.legs[legs_flown].name(game.plan).lower_ascii().replace(":", ",")
+          "{@pilot} gave up in {leg}. You may fly it better."
+        }
+      }
+    </p>
+  </div>
+}
+
+fn test_plan() {
+  walkthrough.test_plan()
+
+  // On a small screen, the verdict may come out below the edge of the panel.
+  Window.scroll_into_view("tester")
+}

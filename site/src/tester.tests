@@ -1,0 +1,93 @@
+import test_tabs { BrowserTab, css, open_tab, wait }
+import ./helpers {
+  Silence, chef_pose, enter, fly, leg_name, move_to_top, psi_shown, start_flying, start_planning,
+}
+import ./routes
+import ./sound { Speaker }
+
+with test_tabs, Speaker = Silence {}
+
+fn verdict(tab: BrowserTab) -> Text { tab.texts(css(".verdict")).join("") }
+
+test "a test names and shows the leg where it gave up, and its verdict goes when the order changes" {
+  set_time_limit(120s)
+  tab = open_tab("/")
+  enter(tab, :brasserie)
+  tab.click("Test my plan")
+  gave_up = "The autopilot gave up in leg 3 of 5, to the burning sauce. You may fly it better."
+  expect verdict(tab) == gave_up and leg_name(tab) == "Leg 3 of 5: to the burning sauce"
+  expect tab.count(css(".station.ruined")) == 2
+
+  // Neither of these changes the order.
+  tab.click("Previous leg")
+  move_to_top(tab, :soup)
+  expect verdict(tab) == gave_up
+
+  move_to_top(tab, :toast)
+  expect verdict(tab) == ""
+  tab.press_in("Test my plan", "enter")
+  expect verdict(tab) == "The autopilot served dinner."
+}
+
+test "the verdict goes when the flight goes on or starts over, or the kitchen is left" {
+  tab = start_planning()
+  for buttons in ["Take off, Pause", "Resume, Pause", "Start over", "Kitchens, Play"] {
+    tab.click("Test my plan")
+    expect verdict(tab).ends_with("served dinner.")
+    for name in buttons.split_text(", ") {
+      tab.click(name)
+      wait(100ms)
+    }
+
+    expect verdict(tab) == "" and tab.is_visible("Test my plan")
+  }
+}
+
+// What the page shows of a flight.
+fn readings(tab: BrowserTab) -> (helpers.Pose, Int, List<Text>) {
+  (chef_pose(tab), psi_shown(tab), tab.texts(css("dd")))
+}
+
+fn look_over_the_plan(tab: BrowserTab) {
+  before = readings(tab)
+  tab.press("p")
+  tab.click("Next leg")
+  expect leg_name(tab) == "Leg 2 of 3: to the burning sauce"
+  tab.click("Test my plan")
+  expect verdict(tab) == "Starting from where Retry would put him, the autopilot served dinner."
+  tab.click("Next leg")
+  expect leg_name(tab) == "Leg 3 of 3: to the dining room"
+  expect tab.stored(:local, "chef-records") is none
+  tab.click("Resume")
+  expect readings(tab) == before and tab.attribute(css(".station.ruined"), "data-dish") == "sauce"
+}
+
+// The keys are played blind, so the flight is only won if the pause leaves his speed alone too.
+test "a test in mid-air costs the flight nothing, and it can still earn three stars" {
+  set_time_limit(120s)
+  tab = start_flying()
+  var has_paused = false
+  helpers.fly_and_look(tab, routes.route(:bistro), :bistro, shift => {
+    if not has_paused and shift.unfixed.size == 1 and shift.body.y > 250.0 {
+      look_over_the_plan(tab)
+      has_paused = true
+
+      // The game's loop takes a frame to start again.
+      wait(17ms)
+    }
+  })
+
+  expect has_paused and tab.texts(css(".awards .star")) == ["★", "★", "★"]
+}
+
+test "the page's own autopilot gives the hotel's verdicts" {
+  set_time_limit(120s)
+  tab = open_tab("/")
+  enter(tab, :hotel)
+  tab.click("Test my plan")
+  expect verdict(tab).contains("gave up in leg 7 of 8")
+  tab.store(:local, "chef-plan-hotel", `["sundae","toast","roast","soup","souffle","cake","sauce"]`)
+  enter(tab, :hotel)
+  tab.click("Test my plan")
+  expect verdict(tab) == "The autopilot served dinner."
+}
