@@ -6,6 +6,7 @@ import ./flight { ticks_per_second }
 import ./frames { seconds_between }
 import ./kitchen { Dish, Mistake }
 import ./levels { Level }
+import ./pilot { Step }
 import ./records
 import ./saved_plans
 import ./scores
@@ -65,9 +66,9 @@ pub fn show_title() {
   @session.hand_to_pilot(:title)
 }
 
-pub fn watch() {
+pub fn watch(route: List<Step>? = none) {
   Speaker.wake()
-  @session.hand_to_pilot(:watching)
+  @session.hand_to_pilot(:watching, route: route)
   walkthrough.show_whole_plan()
 }
 

@@ -2,7 +2,7 @@
 // the shift through these methods, so the claims on the type hold whatever they do.
 import ./boiler { Ears }
 import ./levels { Level }
-import ./pilot { Pilot }
+import ./pilot { Pilot, Step }
 import ./routes
 import ./shift { Event, Shift }
 
@@ -52,12 +52,14 @@ pub fn Session.open(edit self, level: Level) {
 }
 
 // The autopilot starts from the beginning, so it isn't given a shift that the player has begun.
-pub fn Session.hand_to_pilot(edit self, behind: Screen) {
+// With no `route`, it flies the kitchen's own.
+pub fn Session.hand_to_pilot(edit self, behind: Screen, route: List<Step>? = none) {
   proved require behind is :title | :watching
+  claim if not old @is_demonstration() and old @shift.ticks > 0 { identical(self, old self) }
 
   if not @is_demonstration() and @shift.ticks > 0 { return }
   @shift = Shift(@level.kitchen())
-  @pilot = Pilot(routes.route(@level))
+  @pilot = Pilot(route else routes.route(@level))
   @screen = behind
 }
 

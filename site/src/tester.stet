@@ -12,6 +12,9 @@ pub view Tester(has_begun: Bool) {
   <div class="tester" id="tester">
     <div class="row">
       <button on.click={test_plan()}>"Test my plan"</button>
+      if not has_begun and walkthrough.verdict is some(:served(route)) {
+        <button on.click={game.watch(route: route)}>"Watch my plan"</button>
+      }
     </div>
     <p class="verdict" class.passed={walkthrough.verdict is some(:served(_))} role="status">
       match walkthrough.verdict {

@@ -1,7 +1,9 @@
+import json
 import test_tabs { BrowserTab, css, open_tab, wait }
 import ./helpers {
   Silence, chef_pose, enter, fly, leg_name, move_to_top, psi_shown, start_flying, start_planning,
 }
+import ./kitchen { Dish }
 import ./routes
 import ./sound { Speaker }
 
@@ -16,7 +18,7 @@ test "a test names and shows the leg where it gave up, and its verdict goes when
   tab.click("Test my plan")
   gave_up = "The autopilot gave up in leg 3 of 5, to the burning sauce. You may fly it better."
   expect verdict(tab) == gave_up and leg_name(tab) == "Leg 3 of 5: to the burning sauce"
-  expect tab.count(css(".station.ruined")) == 2
+  expect tab.count(css(".station.ruined")) == 2 and not tab.is_visible("Watch my plan")
 
   // Neither of these changes the order.
   tab.click("Previous leg")
@@ -26,7 +28,9 @@ test "a test names and shows the leg where it gave up, and its verdict goes when
   move_to_top(tab, :toast)
   expect verdict(tab) == ""
   tab.press_in("Test my plan", "enter")
-  expect verdict(tab) == "The autopilot served dinner."
+  expect verdict(tab) == "The autopilot served dinner." and tab.is_visible("Watch my plan")
+  move_to_top(tab, :cake)
+  expect not tab.is_visible("Watch my plan")
 }
 
 test "the verdict goes when the flight goes on or starts over, or the kitchen is left" {
@@ -55,6 +59,7 @@ fn look_over_the_plan(tab: BrowserTab) {
   expect leg_name(tab) == "Leg 2 of 3: to the burning sauce"
   tab.click("Test my plan")
   expect verdict(tab) == "Starting from where Retry would put him, the autopilot served dinner."
+  expect not tab.is_visible("Watch my plan")
   tab.click("Next leg")
   expect leg_name(tab) == "Leg 3 of 3: to the dining room"
   expect tab.stored(:local, "chef-records") is none
@@ -90,4 +95,37 @@ test "the page's own autopilot gives the hotel's verdicts" {
   enter(tab, :hotel)
   tab.click("Test my plan")
   expect verdict(tab) == "The autopilot served dinner."
+}
+
+// Watches to the end, and gives the dishes in the order that they were seen to be saved.
+fn watch(tab: BrowserTab, button: Str) -> List<Dish> {
+  tab.click(button)
+  var order = List<Dish>()
+  while not tab.is_visible("My turn") {
+    wait(1s)
+    for dish in Dish.all {
+      is_saved = tab.count(css(".station:not(.ruined)[data-dish={dish.name}]")) == 1
+      if is_saved and not order.has(dish) { order.push(dish) }
+    }
+  }
+
+  expect tab.count(css(".dining-room.delighted")) == 1
+  tab.click("My turn")
+  order
+}
+
+test "a plan that has passed can be watched, which wins nothing and leaves it as it was" {
+  set_time_limit(120s)
+  order: List<Dish> = each([Dish.souffle, :cake, :sauce], [Dish.cake, :souffle, :sauce])
+  tab = open_tab("/")
+  tab.set_frame_rate(10)
+  tab.store(:local, "chef-plan-patisserie", json.encode(order))
+  enter(tab, :patisserie)
+  tab.click("Test my plan")
+  expect watch(tab, "Watch my plan") == order
+  expect tab.count(css(".station.ruined")) == 3 and helpers.tickets(tab) == order
+  expect tab.is_visible("Watch my plan") and tab.stored(:local, "chef-records") is none
+  expect watch(tab, "Show me") == [:souffle, :cake, :sauce]
+  tab.click("Take off")
+  expect tab.texts(css("dd")) == ["0 of 3", "0:00.0"]
 }

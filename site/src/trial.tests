@@ -3,6 +3,7 @@ import ./helpers { to_the_cake }
 import ./kitchen { Dish, Kitchen }
 import ./orders { winning_orders }
 import ./plan
+import ./session { Session }
 import ./wayfinder { follow }
 
 fn plan_of(level: Level, order: [Dish]) -> List<Mistake> {
@@ -34,10 +35,21 @@ test "the hotel can be won, but its tickets' own order gives out near the top" {
     == "Leg 7 of 8: to the burning sauce"
 }
 
-test "every order that the README counts as won passes" {
+test "every order that the README counts as won passes, and is won in that order when it's watched" {
   set_time_limit(300s)
   level = Level.all[each(0..5)]
-  for order in winning_orders(level) { expect outcome(level, order) == "served" }
+  for order in winning_orders(level) {
+    verdict = try_plan(level, plan_of(level, order), Shift(level.kitchen()))
+    :served(route) = verdict else panic("it gave up")
+    var session = Session(), saved = List<Dish>()
+    session.open(level)
+    session.hand_to_pilot(:watching, route: route)
+    while session.shift.is_running() {
+      if session.tick(Ears {}) is :repaired(mistake) { saved.push(mistake.dish) }
+    }
+
+    expect session.shift.stance == :served and saved == order
+  }
 }
 
 test "a route that wins in another order doesn't pass, and nor does one that boils over" {
