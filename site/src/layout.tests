@@ -1,18 +1,24 @@
 // What covers what, on screens of every shape.
 import test_tabs { BrowserTab, css, wait }
 import ./helpers { Silence, hold }
+import ./levels { Level }
 import ./sound { Speaker }
 
 with test_tabs, Speaker = Silence {}
 
 // Frames are slow in Chromium, so this asks for few of them.
-fn start_at(width: Int, height: Int) -> BrowserTab {
+fn open_at(width: Int, height: Int) -> BrowserTab {
   tab = test_tabs.open_blank_tab()
   tab.add_touch_screen()
   tab.set_reduced_motion(true)
   tab.resize(width, height)
   tab.visit("/")
   tab.set_frame_rate(10)
+  tab
+}
+
+fn start_at(width: Int, height: Int) -> BrowserTab {
+  tab = open_at(width, height)
   tab.click("Play")
   tab.click("Take off")
   wait(2s)
@@ -86,6 +92,58 @@ test "on any screen, the card after a flight is whole, and keeps off the pads" {
   tab = start_at(1280, 800)
   crash(tab)
   parts = [".outcome", ".pad.left", ".pad.right"]
+  expect parts.all(it => tab.is_visible(css(it)))
+  expect clashes(tab, parts) == []
+}
+
+fn plan_at(width: Int, height: Int, level: Level) -> BrowserTab {
+  tab = open_at(width, height)
+  helpers.enter(tab, level)
+  wait(2s)
+  tab
+}
+
+test "on a phone, a finger steps through the hotel's eight legs, and nothing has to scroll" {
+  set_time_limit(120s)
+  (width, height) = each((390, 664), (320, 480), (568, 270))
+  tab = plan_at(width, height, :hotel)
+  button = tab.bounding_box("Next leg")
+  for leg in 1..=8 {
+    expect is_in_the_panel(tab, ".stepper")
+    tab.tap("Next leg")
+    expect helpers.leg_name(tab).starts_with("Leg {leg} of 8")
+    expect tab.count(css(".station.ruined")) == 8 - leg and tab.bounding_box("Next leg") == button
+  }
+
+  // The leg's name stays in sight while the panel scrolls to the test and the tickets.
+  tab.tap("Test my plan")
+  wait(1s)
+  expect is_in_the_panel(tab, ".stepper") and is_in_the_panel(tab, ".verdict")
+  expect not tab.bounding_box(css(".stepper")).overlaps(tab.bounding_box(css(".verdict")))
+  tab.tap("Move Burning sauce")
+  tab.tap("Move Sunken soufflé")
+  expect helpers.leg_name(tab) == "Leg 7 of 8: to the sunken soufflé"
+  expect is_in_the_panel(tab, ".stepper")
+}
+
+// Whether none of it has been scrolled away.
+fn is_in_the_panel(tab: BrowserTab, part: Str) -> Bool {
+  (panel, box) = (tab.bounding_box(css(".planner")), tab.bounding_box(css(part)))
+  panel.y <= box.y and box.y + box.height <= panel.y + panel.height
+}
+
+test "on any screen, the leg's name and buttons are whole, and keep off the tower" {
+  set_time_limit(120s)
+  tab = plan_at(1280, 800, :hotel)
+  tab.click("Test my plan")
+  parts = [
+    ".stage",
+    ".leg-name",
+    ".leg-note",
+    "[aria-label='Previous leg']",
+    "[aria-label='Next leg']",
+    ".whole",
+  ]
   expect parts.all(it => tab.is_visible(css(it)))
   expect clashes(tab, parts) == []
 }

@@ -1,7 +1,8 @@
 .refueling { fill: #ffe27a; fill-opacity: 0.42 }
 
 .stretch { stroke: var(--refuel); stroke-width: calc(9px * var(--scale)) }
-.stretch :first-child { stroke: #fff; stroke-width: calc(13px * var(--scale)) }
+.edge { stroke: #fff; stroke-width: calc(13px * var(--scale)) }
+.arrow { fill: var(--refuel); stroke: #fff; stroke-width: 1.5 }
 
 .plan-line {
   fill: none;
@@ -13,13 +14,15 @@
 
 .has-leg .plan-line { stroke-opacity: 0.35 }
 
-.leg-line {
+.leg-line, .leg-edge {
   fill: none;
   stroke: var(--ink);
   stroke-width: calc(5px * var(--scale));
   stroke-linecap: round;
   stroke-linejoin: round;
 }
+
+.leg-edge { stroke: var(--paper); stroke-width: calc(9px * var(--scale)) }
 
 .pin circle { fill: var(--tone) }
 .pin text { font: 800 19px var(--font-sans); fill: var(--ink); text-anchor: middle }

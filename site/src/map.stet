@@ -21,12 +21,21 @@ pub view RefuelingSpots() {
   }
 }
 
-// Each mark lies under the range of his middle. It's drawn twice, for a white edge.
+// Each mark lies under the range of his middle. Some are too short to see without the arrow.
 pub view RefuelingMarks(scale: F64) {
   <g style.--scale="{scale}">
     for i, stretch in walkthrough.stretches key i {
       path = "M {stretch.left} {-stretch.y} H {stretch.right}"
-      <g class="stretch"><path d={path}/><path d={path}/></g>
+      middle = (stretch.left + stretch.right) / 2
+      <g class="stretch">
+        <path class="edge" d={path}/>
+        <path
+          class="arrow"
+          transform="translate({middle} {-stretch.y}) scale({scale})"
+          d="M 0 -4 l -8 -13 h 16 z"
+        />
+        <path d={path}/>
+      </g>
     }
   </g>
 }
@@ -37,7 +46,10 @@ pub view PlanLine(scale: F64) {
     for i, line in walkthrough.lines key i {
       <polyline class="plan-line" points={svg_points(line)}/>
     }
-    if walkthrough.leg_line is some(line) { <polyline class="leg-line" points={svg_points(line)}/> }
+    if walkthrough.leg_line is some(line) {
+      <polyline class="leg-edge" points={svg_points(line)}/>
+      <polyline class="leg-line" points={svg_points(line)}/>
+    }
   </g>
 }
 

@@ -4,12 +4,13 @@
   right: max(24px, 50vw - 600px);
   width: 440px;
   max-height: calc(100% - 32px);
-  grid-template-rows: auto auto minmax(0, 1fr) auto auto;
+  display: flex;
+  flex-direction: column;
   translate: 0 -50%;
 }
 
 hgroup > * { margin: 0 }
-.tickets { display: grid; gap: 8px; overflow: hidden auto }
+.tickets { display: grid; grid-auto-rows: max-content; gap: 8px; overflow: hidden auto }
 .tickets small { color: #6b5a5e }
 .primary { flex: 1 }
 .settings { column-gap: 28px }
@@ -35,6 +36,8 @@ hgroup > * { margin: 0 }
 
 /* Where there's little room, the whole panel scrolls and its buttons come before the tickets. */
 @media (orientation: portrait), (max-height: 600px) {
-  .planner { grid-template-rows: none; overflow: auto; font-size: 0.9rem }
+  .planner { overflow: auto; font-size: 0.9rem }
+  .planner.has-legs { padding-top: 0; scroll-padding: 96px 0 8px }
   .tickets { overflow: visible; order: 1 }
+  .settings { order: 2 }
 }

@@ -15,7 +15,7 @@ pub view Planner() {
   live has_begun = game.shift.ticks > 0
   live has_legs = not walkthrough.legs.is_empty()
 
-  <section class="planner paper" aria-label="Plan">
+  <section class="planner paper" class.has-legs={@has_legs} aria-label="Plan">
     <hgroup>
       <p>"Kitchen {Int(game.level) + 1} · par {clock.show_seconds(game.level.par_seconds)}"</p>
       <h2>{game.level.title}</h2>

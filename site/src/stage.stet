@@ -49,8 +49,8 @@ pub view Stage() {
       }
       if game.screen == :planning {
         scale = @camera.label_scale()
-        <RefuelingMarks scale={scale}/>
         <PlanLine scale={scale}/>
+        <RefuelingMarks scale={scale}/>
         for mistake in game.plan {
           <Pin mistake={mistake} scale={scale} height={75.0 + 15.0 * scale}/>
         }
