@@ -98,19 +98,40 @@ handlers rely on Stet's experimental model of a page.
   order, refueling wherever it can among the places where the demonstration lands. It wins 6 of 24
   in the Brasserie, 2 of 6 in the Pâtisserie, 84 of 720 in the Cellar and 58 of 5,040 in the Grand
   Hotel, and runs dry on the rest, which include the order of the tickets. A better pilot may win
-  more.
+  more. It's tested that Test my plan passes all of those, and two more in the Cellar.
+- **A plan passes only if it's really won.** Every test ends by flying its whole route afresh, and
+  checking how that ended. It's proved that this check passes only if some way of pressing the two
+  keys, from where Retry would put him, saves the dishes that are left in just that order and serves
+  dinner. That a route is ever found, which leg is named when it isn't, when the verdict goes, and
+  that Watch my plan flies the same flight are only tested.
+- **A place is marked just when he could refuel there.** It's proved that a spot is in a stretch
+  just when some of him is over a solid top, he has room to stand, he's on no ruined dish's mat, and
+  he sees a ruined dish facing one way or the other. Spots are whole units, so the last half unit of
+  an overhang isn't marked. It's also proved which legs there are, and which dishes are ruined in
+  each. That a fall lands him on those spots, and that the page marks the leg that it names, is only
+  tested.
+- **Looking at, testing or watching a plan changes no flight or record.** The compiler checks that
+  nothing in the planner can tick or retry the flight, and that only Start over and Kitchens there
+  can end it. It's proved that a demonstration can't replace a flight whose clock has started, and
+  that only the player's wins are saved.
+- **The line goes round anything solid.** It's proved that a line between two points joins them, and
+  touches no wall, counter or glass. That one is always found, and that the plan's lines join the
+  right points, is only tested.
+- **A kept plan has each dish once.** It's proved that any list of dishes gives a plan with just its
+  kitchen's tickets: in that order if it has each of them once, and otherwise as they came in.
+  Reading and writing the browser's storage is only tested.
 
 It's proved that he never flies into anything solid, but only tested that a landing or a retry
 leaves him clear of it. That relies on no kitchen having a step of 10 units or less, which a test
 checks. These are only tested too: how he flies, that the beam is drawn over what he sees, and the
 page's controls, figures and maps. The pads are tested with two fingers at once in Chromium, and the
-layout of a flight and a crash on screens from 320 by 480 and 568 by 270 up, but neither on a real
-phone. An autopilot with the same two keys wins every kitchen within par. The tests check when
-sounds are asked for, but nobody has listened to them. The difficulty was tuned with the autopilot,
-and not with people.
+layout of a flight, a crash and a plan's legs on screens from 320 by 480 and 568 by 270 up, but
+neither on a real phone. An autopilot with the same two keys wins every kitchen within par. The
+tests check when sounds are asked for, but nobody has listened to them. The difficulty was tuned
+with the autopilot, and not with people.
 
-One thing is checked at run time: if the saved records can't be read, or one has a time below zero
-or over a day, they all count as none.
+The saved records are checked at run time: if they can't be read, or one has a time below zero or
+over a day, they all count as none.
 
 ## Where the brief was silent
 
@@ -126,6 +147,11 @@ or over a day, they all count as none.
 - The clock runs on through retries, and stops for a pause or when you leave the window.
 - The plan is a note to yourself. Dishes may be saved in any order. Pointing at a ticket, or tabbing
   to it, lights just the places that its dish can be seen from.
+- In a test, the autopilot refuels where the demonstration lands, and tries the middle of each of a
+  leg's marks before it gives up in that leg. It doesn't go back to fly an earlier leg another way.
+- A verdict lasts through a demonstration, so a plan can be watched again.
+- In a pause, the line starts from where he is, though a test starts from his last landing.
+- A kept order is read when its kitchen is opened, so another tab can't change a plan in use.
 - Either order wins the Bistro, which teaches the controls.
 - Start over and Kitchens don't ask before they throw away a flight.
 - The stars for par and for no retries may come from two flights.
@@ -139,9 +165,11 @@ or over a day, they all count as none.
 
 It's all in site/src. The rules have no vars or views: shift.stet brings together sight, boiler,
 flight, kitchen and geometry. levels.stet has the kitchens, and pilot.stet and routes.stet fly them.
-session.stet says who is flying the shift, and records.stet what it's worth. game.stet,
-controls.stet, saved.stet and scores.stet hold the page's state. app.stet leads to the views, and
-has the claims that cover all their handlers.
+session.stet says who is flying the shift, and records.stet what it's worth. plan.stet has the legs,
+refueling.stet their marks, and wayfinder.stet the way round the walls. scout.stet looks for a route
+for a plan, and trial.stet judges it. game.stet, walkthrough.stet, controls.stet, saved.stet,
+saved_plans.stet and scores.stet hold the page's state. app.stet leads to the views, and has the
+claims that cover all their handlers.
 
 The page uses Stet's look, its icons, and extra/sortable for the plan. It leaves out these parts:
 
@@ -149,4 +177,5 @@ The page uses Stet's look, its icons, and extra/sortable for the plan. It leaves
 - widgets/shortcuts hears presses, and the ears need to know how long a key is held. It also misses
   R and P on a layout with no Latin letters.
 - widgets/toasts go away on a timer, and the advice has to last as long as it's true.
+- widgets/tabs has a tab for each choice, and the Grand Hotel's nine don't fit a thumb on a phone.
 - extra/zoomable takes the arrow keys, and the game moves the camera itself.

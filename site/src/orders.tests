@@ -1,5 +1,6 @@
 // Flies every order of repairs in every kitchen, under the real rules. Between repairs, the
 // autopilot may refuel at any perches that it can reach. A better pilot might win more orders.
+// This gives README.md's counts, and scout.stet is checked against it, so keep the two apart.
 import ./boiler { Ears, Pressure }
 import ./flight { Body, Facing }
 import ./geometry { Point }

@@ -1,4 +1,4 @@
-// Finds a way round everything solid, for the plan's line and for the autopilot.
+// Finds a way round everything solid, for the plan's line, and for the autopilot to follow.
 import ./boiler
 import ./flight
 import ./geometry { Point, Rect }
@@ -116,8 +116,8 @@ pub fn way(layout: Kitchen, from: Point, to: Point) -> List<Step> {
   steps + [Step.land(to.x, to.y)]
 }
 
-// The places where it lands: the start, each dish, and wherever the demonstration stops to refuel.
-// The dining room comes last.
+// The places where the autopilot lands: the start, each dish, and wherever the demonstration stops
+// to refuel. The dining room comes last.
 pub fn perches(level: Level) -> List<Point> {
   layout = level.kitchen()
   var spots: List<Point> = [layout.start] + layout.mistakes.map(it => it.place)
