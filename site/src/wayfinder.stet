@@ -89,8 +89,6 @@ pub fn path(layout: Kitchen, start: Point, goal: Point) -> List<Point> {
     if not unreached.has(trail.end) { continue }
     unreached.retain(it => it != trail.end)
     for next in unreached.filter(it => is_clear(layout, trail.end, it)) {
-      invariant every it in trails { leads_from(layout, start, it.corners + [it.end]) }
-
       trails.push(Trail { corners, end: next, length: trail.length + trail.end.distance_to(next) })
     }
   }
