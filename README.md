@@ -25,6 +25,27 @@ been tried only in Chromium. It needs Node 22.15 or later to run and test.
     stet test           # runs the tests
     stet release        # writes the site to site/dist
 
+## Open question
+
+- Should a flight that's taken over from the autopilot earn anything? Today it earns no star and no
+  best time, since a demonstration earns none. Otherwise one tap just before the last landing would
+  win all three stars in any kitchen.
+
+## Taking over
+
+During Show me or Watch my plan, a press of either ear, by key or by pad, hands you the chef.
+
+- **Everything carries on:** his place, speed, lean and pressure, the saved dishes and the clock.
+  That press opens its ear as usual, and the autopilot presses nothing more.
+- **Only a new press takes over.** A key that was already down doesn't, though it holds its ear open
+  once another press has. The flight behind the title can't be taken over, and nor can a
+  demonstration that has ended, which shows no advice.
+- **Retry and Pause then work as usual.** Retry goes back to his last landing, whoever made it. A
+  pause shows the legs that are left of your plan, whose order is unchanged and whose verdict has
+  gone. Start over gives a fresh kitchen.
+- **That flight earns no stars and sets no record,** however early you took over, and its card says
+  so when dinner is served. The next one that you fly from the start counts as usual.
+
 ## Planning
 
 Before take-off and in a pause, you can walk through your plan and test it. That never changes your
@@ -40,7 +61,9 @@ flight or your records, and you may still fly any order, tested or not.
   turn. A plan passes only if the autopilot wins it, under the same rules as you. Otherwise you're
   shown the leg where it gave up, though you may fly better. In a pause it tries the dishes that are
   left, from where Retry would put him. The verdict goes when the order changes, the flight goes on
-  or starts over, or the kitchen is left.
+  or starts over, a demonstration is taken over, or the kitchen is left.
+- **Good flying may rescue an order that the test gives up on,** even the tickets' own, as it can in
+  the Brasserie. The kitchen and the test are both meant to be that way.
 - **Watch my plan** shows a plan that has passed as a demonstration, before take-off.
 - **Plans are kept,** one for each kitchen. A saved order that can't be read, or doesn't have each
   of its kitchen's dishes once, gives way to the order that the tickets came in, and costs nothing
@@ -149,7 +172,7 @@ over a day, they all count as none.
   to it, lights just the places that its dish can be seen from.
 - In a test, the autopilot refuels where the demonstration lands, and tries the middle of each of a
   leg's marks before it gives up in that leg. It doesn't go back to fly an earlier leg another way.
-- A verdict lasts through a demonstration, so a plan can be watched again.
+- A verdict lasts through a demonstration that isn't taken over, so a plan can be watched again.
 - In a pause, the line starts from where he is, though a test starts from his last landing.
 - A kept order is read when its kitchen is opened, so another tab can't change a plan in use.
 - Either order wins the Bistro, which teaches the controls.
