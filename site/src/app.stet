@@ -20,11 +20,15 @@ with Speaker = WebAudio {}
 
 // These claims cover every handler and task on the page, including any that's added later.
 
-// A result is only saved for a tick in which the player served dinner, so a demonstration earns no
-// stars. What's saved is that flight's result, under that flight's kitchen.
+// A result is only saved for a tick in which the player served dinner unassisted, so a
+// demonstration earns no stars, even if it's taken over. What's saved is that flight's result,
+// under that flight's kitchen.
 claim before scores.add_result(level, flown) {
   any Session.tick(ticked, _) returned :served {
-    ticked.screen == :flying and level == ticked.level and flown == records.result_of(ticked.shift)
+    ticked.screen == :flying
+      and not ticked.is_assisted
+      and level == ticked.level
+      and flown == records.result_of(ticked.shift)
   }
 }
 

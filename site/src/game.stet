@@ -118,7 +118,7 @@ task repeat_title_flight {
 
 fn tick() {
   event = @session.tick(controls.take_ears())
-  if event == :served and not @session.is_demonstration() {
+  if event == :served and not @session.is_assisted {
     scores.add_result(@session.level, records.result_of(@session.shift))
   }
 

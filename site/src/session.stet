@@ -14,14 +14,25 @@ pub type Session {
   pub readonly level: Level,
   pub readonly screen: Screen,
   pub readonly shift: Shift,
+  // Whether the shift began as a demonstration. It stays true when the player takes over.
+  pub readonly is_assisted: Bool,
   pilot: Pilot?,
 }
   claim identical(@shift.kitchen, @level.kitchen())
   // There's no autopilot while the shift is the player's.
   claim (@pilot is none) == (@screen is :planning | :flying)
-  // The player never takes over a demonstration, and always gets a fresh kitchen after one.
-  claim every pub method {
+  // Unless the player takes it over, a demonstration gives way to a fresh kitchen.
+  claim every pub method except [take_over] {
     if old @is_demonstration() and not @is_demonstration() { @shift.is_fresh(@level.kitchen()) }
+  }
+  // None of the autopilot's work ever passes for the player's own.
+  claim if @is_demonstration() { @is_assisted }
+  claim every pub method {
+    if old @is_assisted and not @is_assisted { @shift.is_fresh(@level.kitchen()) }
+  }
+  // Nor does a flight that's all the player's own ever count as assisted.
+  claim every pub method {
+    if not old @is_assisted and @is_assisted { @is_demonstration() }
   }
   // Once the player's clock has started, only `open` can bring a mistake back or lower a count.
   claim every pub method except [open] {
@@ -38,6 +49,7 @@ pub fn Session.new() -> Session {
     level,
     screen: :title,
     shift: Shift(level.kitchen()),
+    is_assisted: true,
     pilot: Pilot(routes.route(level)),
   }
 }
@@ -47,8 +59,15 @@ pub fn Session.is_demonstration(self) -> Bool { @screen is :title | :watching }
 // Starts a kitchen from the beginning, which may be the one that's open.
 pub fn Session.open(edit self, level: Level) {
   claim @level == level and @screen == :planning and @shift.is_fresh(level.kitchen())
+  claim not @is_assisted
 
-  self = Session { level, screen: :planning, shift: Shift(level.kitchen()), pilot: none }
+  self = Session {
+    level,
+    screen: :planning,
+    shift: Shift(level.kitchen()),
+    is_assisted: false,
+    pilot: none,
+  }
 }
 
 // The autopilot starts from the beginning, so it isn't given a shift that the player has begun.
@@ -60,7 +79,20 @@ pub fn Session.hand_to_pilot(edit self, behind: Screen, route: List<Step>? = non
   if not @is_demonstration() and @shift.ticks > 0 { return }
   @shift = Shift(@level.kitchen())
   @pilot = Pilot(route else routes.route(@level))
+  @is_assisted = true
   @screen = behind
+}
+
+// Hands the chef to the player, just as he is. Returns false if there's nothing to take over.
+pub fn Session.take_over(edit self) -> Bool {
+  claim result == (old @screen == :watching and old @shift.is_running())
+  claim if result { @screen == :flying } else { identical(self, old self) }
+  claim identical(@shift, old @shift) and @level == old @level
+
+  if @screen != :watching or not @shift.is_running() { return false }
+  @pilot = none
+  @screen = :flying
+  true
 }
 
 pub fn Session.stop_watching(edit self) {
