@@ -61,9 +61,14 @@ claim never uses Session.tick except [game.play]
 claim never uses Session.retry_landing except [hear_key, Hud, Outcome]
 claim never uses Session.return_to_repair except [Outcome]
 
+// No timer or other button takes the chef from the autopilot.
+claim never uses Session.take_over except [hear_key]
+
 fn hear_key(event: KeyEvent) {
   if event.ctrl or event.meta or event.alt { return }
   if controls.is_ear_key(event.code) {
+    if controls.is_new_press(event) { game.take_over() }
+
     // A key that's pressed during a pause counts, so he can resume with his ears already open.
     controls.press_key(event.code)
     if game.screen == :flying { event.prevent_default() }

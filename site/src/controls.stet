@@ -60,6 +60,9 @@ pub fn is_held(side: Side) -> Bool {
 
 pub fn is_ear_key(code: Str) -> Bool { side_of_key(code) is not none }
 
+// A key can be down without being in `held_keys`, if it was pressed in another window.
+pub fn is_new_press(event: KeyEvent) -> Bool { not event.repeat and not @held_keys.has(event.code) }
+
 pub fn press_key(code: Str) {
   // A key that's held down repeats, which isn't another tap.
   if not @held_keys.has(code) and side_of_key(code) is some(side) { @taps.add(side) }

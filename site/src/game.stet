@@ -24,6 +24,7 @@ pub var plan: List<Mistake> = @session.shift.unfixed
 pub var spotlight: Dish? = none
 
 pub live screen = @session.screen
+pub live is_assisted = @session.is_assisted
 pub live level = @session.level
 pub live shift = @session.shift
 pub live layout = @level.kitchen()
@@ -79,8 +80,17 @@ pub fn stop_watching() {
 
 pub fn fly() {
   Speaker.wake()
-  controls.forget_taps()
   @session.fly()
+  begin_flying()
+}
+
+// Call this before the press is noted, since it forgets any earlier taps.
+pub fn take_over() {
+  if @session.take_over() { begin_flying() }
+}
+
+fn begin_flying() {
+  controls.forget_taps()
   @spotlight = none
   walkthrough.forget_verdict()
   walkthrough.show_whole_plan()

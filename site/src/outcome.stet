@@ -53,15 +53,19 @@ view Success() {
 
   <section class="outcome paper low" role="alert">
     <h2>"Dinner is served!"</h2>
-    <ul class="awards">
-      <Award is_won>"Calm, with every dish saved"</Award>
-      <Award is_won={game.result.is_within_par(game.level)}>
-        "{clock.show_ticks(game.shift.ticks)}, against a par of {@par}"
-      </Award>
-      <Award is_won={@retries == 0}>
-        if @retries == 0 { "No retries" } else { {@retries.with_noun("retry", "retries")} }
-      </Award>
-    </ul>
+    if game.is_assisted {
+      <p>"You took over from the autopilot. Fly it from the start to earn stars."</p>
+    } else {
+      <ul class="awards">
+        <Award is_won>"Calm, with every dish saved"</Award>
+        <Award is_won={game.result.is_within_par(game.level)}>
+          "{clock.show_ticks(game.shift.ticks)}, against a par of {@par}"
+        </Award>
+        <Award is_won={@retries == 0}>
+          if @retries == 0 { "No retries" } else { {@retries.with_noun("retry", "retries")} }
+        </Award>
+      </ul>
+    }
     <div class="row">
       if game.level.next() is some(next) {
         <button class="primary" autofocus on.click={game.open(next)}>"Next kitchen"</button>

@@ -12,7 +12,7 @@ import ./tester { Tester }
 import ./walkthrough
 
 pub view Planner() {
-  live has_begun = game.shift.ticks > 0
+  live has_begun = game.shift.ticks > 0 or game.is_assisted
   live has_legs = not walkthrough.legs.is_empty()
 
   <section class="planner paper" class.has-legs={@has_legs} aria-label="Plan">

@@ -79,12 +79,12 @@ test "the flight behind the title wins no stars, and starts again" {
   expect tab.count(css(".station.ruined")) == 2 and stars(tab) == no_stars
 }
 
-test "a demonstration ignores the keys, wins no stars, and hands back a fresh kitchen" {
+test "a demonstration ignores R and P, wins no stars, and hands back a fresh kitchen" {
   set_time_limit(120s)
   tab = start_planning()
   tab.set_frame_rate(10)
   tab.click("Show me")
-  hold(tab, ["left", "right", "r"], 10s)
+  hold(tab, ["r", "p"], 10s)
   wait(20s)
   tab.click("My turn")
   expect tab.count(css(".station.ruined")) == 2 and tab.is_visible("Take off")

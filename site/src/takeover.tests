@@ -1,0 +1,174 @@
+// Taking the chef from the autopilot, on the page.
+import test_tabs { BrowserTab, css, open_tab, wait }
+import ./helpers { Pose, Silence, chef_pose, enter, fly, hold, psi_shown, start_planning }
+import ./routes
+import ./sound { Speaker }
+
+with test_tabs, Speaker = Silence {}
+
+fn watch_bistro(time: Duration) -> BrowserTab {
+  tab = start_planning()
+  tab.click("Show me")
+  wait(time)
+  tab
+}
+
+fn commands(tab: BrowserTab) -> List<Str> {
+  ["Stop", "Retry", "Pause"].filter(it => tab.is_visible(it))
+}
+
+fn saved_and_time(tab: BrowserTab) -> List<Text> { tab.texts(css("dd")) }
+
+const at_the_start = Pose { x: 140.0, y: 36.0, lean: 0.0 }
+
+// From 0:02 in the Bistro, `press` holds his right ear open for a second.
+fn expect_to_turn_his_back(tab: BrowserTab, press: fn()) {
+  expect chef_pose(tab) == at_the_start and psi_shown(tab) == 36 and commands(tab) == ["Stop"]
+  press()
+  expect tab.attribute(css(".chef"), "data-facing") == "left" and psi_shown(tab) == 28
+  wait(10s)
+  expect chef_pose(tab) == at_the_start and psi_shown(tab) == 28
+  expect saved_and_time(tab) == ["0 of 2", "0:13.0"] and tab.count(css(".station.ruined")) == 2
+  expect commands(tab) == ["Retry", "Pause"]
+}
+
+test "the press that takes over opens its ear, and the autopilot presses nothing more" {
+  set_time_limit(120s)
+  (key, is_swapped) = each(("right", false), ("d", false), ("left", true))
+  tab = start_planning()
+  if is_swapped { tab.click("Left key flies left") }
+  tab.click("Show me")
+  wait(2s)
+  expect_to_turn_his_back(tab, () => hold(tab, [key], 1s))
+}
+
+test "taken over in mid-air, he carries on, and Retry goes back to the autopilot's landing" {
+  set_time_limit(120s)
+  tab = watch_bistro(11s)
+  before = (chef_pose(tab), psi_shown(tab), saved_and_time(tab))
+
+  // He has 70.4 psi, which the gauge rounds up.
+  expect psi_shown(tab) == 71 and saved_and_time(tab) == ["1 of 2", "0:11.0"]
+  tab.press("a")
+  expect (chef_pose(tab), psi_shown(tab), saved_and_time(tab)) == before
+  wait(50ms)
+  expect chef_pose(tab).y > before.0.y
+  wait(3s)
+  expect tab.is_visible("Flat as a crêpe") and chef_pose(tab).y == 106.0
+  tab.click("Retry last landing")
+  expect 470.0 <= chef_pose(tab).x <= 630.0 and chef_pose(tab).y == 106.0
+  expect psi_shown(tab) == 100 and saved_and_time(tab)[0] == "1 of 2"
+}
+
+test "a pause after taking over has the legs that are left, the same order and no verdict" {
+  set_time_limit(120s)
+  tab = open_tab("/")
+  tab.set_frame_rate(10)
+  enter(tab, :patisserie)
+  helpers.move_to_top(tab, :souffle)
+  helpers.move_to_top(tab, :cake)
+  tab.click("Test my plan")
+  tab.click("Watch my plan")
+  wait(40s)
+  tab.press("left")
+  tab.press("p")
+  expect tab.texts(css(".ticket .name")) == ["Perfect cake", "Sunken soufflé", "Burning sauce"]
+  expect tab.texts(css(".verdict")).join("") == "" and not tab.is_visible("Watch my plan")
+  expect tab.count(css(".plan-line")) == 3
+  for leg in [
+    "2 of 4: to the sunken soufflé",
+    "3 of 4: to the burning sauce",
+    "4 of 4: to the dining room",
+  ] {
+    tab.click("Next leg")
+    expect helpers.leg_name(tab) == "Leg {leg}"
+  }
+
+  tab.click("Start over")
+  expect tab.count(css(".station.ruined")) == 3
+  expect helpers.tickets(tab) == [:cake, :souffle, :sauce]
+  tab.click("Take off")
+  expect saved_and_time(tab) == ["0 of 3", "0:00.0"] and psi_shown(tab) == 0
+}
+
+test "a key that was already down doesn't take over, until it's pressed again" {
+  set_time_limit(120s)
+  tab = start_planning()
+  tab.key_down("d")
+  tab.key_repeat("d")
+  tab.click("Show me")
+
+  // Leaving the window makes the page forget which keys are down.
+  if each(false, true) {
+    tab.hide()
+    tab.show()
+  }
+
+  for _ in 0..89 {
+    tab.key_repeat("d")
+    wait(100ms)
+  }
+
+  tab.press("r")
+  tab.press("p")
+  expect saved_and_time(tab) == ["1 of 2", "0:08.9"] and commands(tab) == ["Stop"]
+  tab.key_up("d")
+  expect commands(tab) == ["Stop"]
+  tab.key_down("d")
+  expect commands(tab) == ["Retry", "Pause"]
+}
+
+test "the flight behind the title can't be taken over" {
+  set_time_limit(120s)
+  tab = open_tab("/")
+  tab.press("left")
+  hold(tab, ["right"], 9s)
+  expect tab.is_visible("Play") and commands(tab) == [] and tab.count(css(".station.ruined")) == 1
+}
+
+test "a demonstration that has ended can't be taken over, and the verdict outlasts it" {
+  set_time_limit(120s)
+  tab = start_planning()
+  tab.set_frame_rate(10)
+  tab.click("Test my plan")
+  tab.click("Show me")
+  wait(24s)
+  tab.press("left")
+  wait(1s)
+  expect tab.is_visible("That's one way to do it") and saved_and_time(tab) == ["2 of 2", "0:23.2"]
+  tab.click("My turn")
+  expect tab.is_visible("Watch my plan") and tab.count(css(".station.ruined")) == 2
+}
+
+test "a tap in the planner isn't kept for a takeover, and one at 0:00 can be started over" {
+  tab = start_planning()
+  tab.press("right")
+  tab.click("Show me")
+  tab.press("left")
+  if each(false, true) {
+    tab.press("p")
+    expect tab.is_visible("Start over") and not tab.is_visible("Take off")
+  } else {
+    wait(1s)
+    expect tab.attribute(css(".chef"), "data-facing") == "right" and psi_shown(tab) == 18
+  }
+}
+
+test "a flight that's taken over earns no stars, even after a pause, and the next one does" {
+  set_time_limit(120s)
+  tab = watch_bistro(23100ms)
+  tab.press("left")
+  if each(false, true) {
+    tab.press("p")
+    tab.click("Resume")
+  }
+
+  wait(1s)
+  expect tab.is_visible("Dinner is served!") and tab.count(css(".awards")) == 0
+  expect tab.is_visible("You took over from the autopilot. Fly it from the start to earn stars.")
+  expect tab.stored(:local, "chef-records") is none
+  tab.click("Fly it again")
+  tab.click("Take off")
+  fly(tab, routes.route(:bistro))
+  expect tab.count(css(".awards .won")) == 3 and tab.stored(:local, "chef-records") is not none
+}
