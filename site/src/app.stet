@@ -62,7 +62,7 @@ claim never uses Session.retry_landing except [hear_key, Hud, Outcome]
 claim never uses Session.return_to_repair except [Outcome]
 
 // No timer or other button takes the chef from the autopilot.
-claim never uses Session.take_over except [hear_key]
+claim never uses Session.take_over except [hear_key, Pads]
 
 fn hear_key(event: KeyEvent) {
   if event.ctrl or event.meta or event.alt { return }
@@ -95,7 +95,7 @@ view Page() {
       :planning => <Planner/>
       :flying | :watching => {
         <Hud/>
-        if game.screen == :flying { <Pads/> }
+        <Pads/>
         <Outcome/>
       }
     }

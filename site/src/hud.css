@@ -40,6 +40,11 @@ dd { margin: 0; font-size: 1.2rem; font-weight: 700; font-variant-numeric: tabul
   .advice { top: 8px; bottom: auto }
 }
 
+/* A demonstration's advice takes two lines, so it needs a taller screen to fit there. */
+@media (orientation: landscape) and (max-height: 540px) {
+  .inviting { top: 8px; bottom: auto }
+}
+
 @media (orientation: portrait) {
   .instruments { inset: 8px 8px auto; width: auto; grid-template-columns: 104px 1fr auto; align-items: start; gap: 8px }
   dl { order: 0; grid-column: auto; max-width: 200px }

@@ -7,8 +7,9 @@ import ./gauge { Gauge }
 import ./map { Minimap }
 
 pub view Hud() {
-  live advice = if game.screen == :watching {
-    "The autopilot has the same two keys as you."
+  live is_inviting = game.screen == :watching and game.shift.is_running()
+  live advice = if @is_inviting {
+    "The autopilot has the same two keys as you. Press either one to take over."
   } else {
     coach.advice(game.shift)
   }
@@ -31,7 +32,7 @@ pub view Hud() {
     </div>
   </section>
   <Minimap/>
-  <p class="advice" class.silent={@advice.is_empty()} role="status">{@advice}</p>
+  <p class="advice" class.inviting={@is_inviting} class.silent={@advice.is_empty()} role="status">{@advice}</p>
 }
 
 view Command(name: Str, icon: icons.Drawing, shortcut: Str, on.run) {

@@ -96,6 +96,21 @@ test "on any screen, the card after a flight is whole, and keeps off the pads" {
   expect clashes(tab, parts) == []
 }
 
+test "on any screen, a demonstration's advice, Stop and last card are whole, and keep off the pads" {
+  set_time_limit(120s)
+  tab = open_at(1280, 800)
+  tab.click("Play")
+  tab.click("Show me")
+  wait(2s)
+  parts = [
+    ".chef", ".gauge", "dl", "[aria-label=Stop]", ".minimap", ".advice", ".pad.left", ".pad.right",
+  ]
+  expect parts.all(it => tab.is_visible(css(it)))
+  expect clashes(tab, parts) == []
+  wait(22s)
+  expect tab.is_visible("My turn") and clashes(tab, [".outcome", ".pad.left", ".pad.right"]) == []
+}
+
 fn plan_at(width: Int, height: Int, level: Level) -> BrowserTab {
   tab = open_at(width, height)
   helpers.enter(tab, level)

@@ -1,6 +1,7 @@
 // The two ears as buttons, for thumbs. They also remind someone at a keyboard which keys to press.
 import icons { Icon }
 import ./controls { Side }
+import ./game
 
 pub view Pads() {
   // A finger that was lifted while the pads were gone was never reported.
@@ -18,7 +19,7 @@ view Pad(side: Side) {
     aria-label={@name}
     aria-pressed={controls.is_held(side)}
     tabindex="-1"
-    on.pointerdown={if event.button == 0 { controls.press_pad(event.id, side) }}
+    on.pointerdown={if event.button == 0 { press(event.id, side) }}
     on.pointermove={}
     on.pointerup={controls.release_pad(event.id)}
     on.pointercancel={controls.release_pad(event.id)}
@@ -30,4 +31,9 @@ view Pad(side: Side) {
       if side == :left { "← or A" } else { "→ or D" }
     </small>
   </button>
+}
+
+fn press(pointer: Int, side: Side) {
+  game.take_over()
+  controls.press_pad(pointer, side)
 }

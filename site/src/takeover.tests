@@ -42,6 +42,36 @@ test "the press that takes over opens its ear, and the autopilot presses nothing
   expect_to_turn_his_back(tab, () => hold(tab, [key], 1s))
 }
 
+test "on a phone, a thumb takes over, and holds its ear open until it's lifted" {
+  set_time_limit(120s)
+  tab = test_tabs.open_blank_tab()
+  tab.add_touch_screen()
+  tab.resize(390, 664)
+  tab.visit("/")
+  tab.set_frame_rate(10)
+  tab.tap("Play")
+
+  // Show me comes up where Play was, so a tap at once would be ignored as a double press.
+  wait(1s)
+  tab.tap("Show me")
+  wait(2s)
+  expect_to_turn_his_back(tab, () => {
+    tab.finger_down("Right ear", 30, 30)
+    wait(1s)
+    tab.finger_up()
+  })
+}
+
+test "the advice invites a takeover until there has been one" {
+  tab = watch_bistro(1s)
+  expect tab.texts(css(".advice"))
+    == ["The autopilot has the same two keys as you. Press either one to take over."]
+  tab.right_click("Left ear")
+  expect commands(tab) == ["Stop"]
+  tab.click("Left ear")
+  expect tab.texts(css(".advice")) == ["Fallen cake! Let him glare, and the pressure builds."]
+}
+
 test "taken over in mid-air, he carries on, and Retry goes back to the autopilot's landing" {
   set_time_limit(120s)
   tab = watch_bistro(11s)
@@ -134,7 +164,9 @@ test "a demonstration that has ended can't be taken over, and the verdict outlas
   tab.click("Show me")
   wait(24s)
   tab.press("left")
+  tab.click("Right ear")
   wait(1s)
+  expect tab.texts(css(".advice")).join("") == ""
   expect tab.is_visible("That's one way to do it") and saved_and_time(tab) == ["2 of 2", "0:23.2"]
   tab.click("My turn")
   expect tab.is_visible("Watch my plan") and tab.count(css(".station.ruined")) == 2
