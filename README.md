@@ -112,8 +112,15 @@ handlers rely on Stet's experimental model of a page.
 - **A demonstration earns no stars.** It's proved that whatever any handler or task hands to
   scores.stet as a result is that of a flight that the player has won, under its own kitchen. It's
   also proved that the autopilot never steers such a flight, and that it never begins from where a
-  demonstration got to. That scores.stet saves each win and nothing else, and that it's shown after
-  a reload, is only tested.
+  demonstration got to, so one that's taken over doesn't count. That scores.stet saves each win from
+  the start and nothing else, that it's shown after a reload, and that the card shows no stars after
+  a takeover, is only tested.
+- **Taking over changes only who is flying.** It's proved that it works just when a demonstration is
+  being watched and hasn't ended, and that it leaves him, his pressure, the dishes, his last landing
+  and the clock exactly as they were. It's proved too that in each tick of the player's flight,
+  taken over or not, steam leaves just the ears that are held. The compiler checks that only the
+  keys and the pads can take over. Which presses do, that they do nothing else but open their ear,
+  and that a demonstration that's left alone takes the same time as ever, are only tested.
 - **A record never gets worse, or better than was flown.** That's proved of adding a result, which
   also leaves the other kitchens' records alone. A flight of over a day is saved as a day. Reading
   and writing the browser's storage is only tested.
@@ -148,10 +155,10 @@ It's proved that he never flies into anything solid, but only tested that a land
 leaves him clear of it. That relies on no kitchen having a step of 10 units or less, which a test
 checks. These are only tested too: how he flies, that the beam is drawn over what he sees, and the
 page's controls, figures and maps. The pads are tested with two fingers at once in Chromium, and the
-layout of a flight, a crash and a plan's legs on screens from 320 by 480 and 568 by 270 up, but
-neither on a real phone. An autopilot with the same two keys wins every kitchen within par. The
-tests check when sounds are asked for, but nobody has listened to them. The difficulty was tuned
-with the autopilot, and not with people.
+layout of a flight, a demonstration, a crash and a plan's legs on screens from 320 by 480 and 568 by
+270 up, but neither on a real phone. An autopilot with the same two keys wins every kitchen within
+par. The tests check when sounds are asked for, but nobody has listened to them. The difficulty was
+tuned with the autopilot, and not with people.
 
 The saved records are checked at run time: if they can't be read, or one has a time below zero or
 over a day, they all count as none.
