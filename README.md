@@ -71,97 +71,98 @@ flight or your records, and you may still fly any order, tested or not.
 
 ## The rules, and what's proved
 
-The proofs are about calls that return, and say nothing of what's drawn. Those about the page's
-handlers rely on Stet's experimental model of a page.
+The game moves in ticks, 120 to a second. The proofs are about code that finishes, so they don't
+rule out a panic. Those about the page's buttons and keys rely on Stet's experimental model of a
+page. These parts are **only tested, for every rule below**:
 
-- **Only an unfixed mistake in clear sight adds pressure.** It's proved that he starts empty, and
-  that each tick takes away what his ears let out and adds the rate of each unfixed mistake that he
-  sees, up to a full boiler. It's also proved that he sees a dish just when it's within 45° of his
-  gaze, and no point between it and his eye is in a wall, a counter or laundry. That his gaze starts
-  at his middle, tips as he leans and has to reach the dish's middle is only tested.
+- What's drawn, including the beam, the figures, the maps and the cards.
+- Reading the keys, the pads and the buttons, and so which ears count as held.
+- Reading and writing the browser's storage.
+- How he flies, and how his place and lean give his gaze.
+
+[REVIEWS.md](REVIEWS.md) has the bugs that are known.
+
+- **Only an unfixed mistake in clear sight adds pressure.** It's proved that he starts empty. Each
+  tick takes away what his ears let out, and adds the rate of each unfixed mistake that he sees, up
+  to a full boiler. It's also proved that he sees a dish just when it's within 45° of his gaze, with
+  no wall, counter or laundry in the way. That it's the dish's middle that he has to see is only
+  tested.
 - **Worse mistakes add more.** It's proved that every grade of mistake adds something, and a worse
-  one adds more. They add 10, 18 and 30 psi a second, and an open ear lets out 8.
-- **Each repair removes exactly one mistake.** It's proved that a landing on a ruined dish's mat is
-  a repair, that it removes one mistake whose mat he's on, and that no other tick or retry changes
-  the mistakes. It's also proved that meeting a floor is a crash if he's too fast or too tilted, and
-  otherwise a landing where he came down, and that nothing else is either.
-- **Only starting over brings a mistake back.** It's proved that once the player's clock has
-  started, nothing but opening a kitchen afresh brings one back or lowers a count. The compiler
-  checks that no handler does that, except Start over, Kitchens, and those on the title and on the
-  card for a win. When those two are shown is only tested. No claim would stop new code in game.stet
-  from keeping a copy of the session and putting it back, so a test tries pauses, settings and
-  retries on both sides of a repair.
+  one adds more. Which grade a dish has isn't proved, and nor are the figures: the grades add 10, 18
+  and 30 psi a second, and an open ear lets out 8.
+- **Each repair removes exactly one mistake.** It's proved that a landing on a ruined dish's mat
+  removes one mistake whose mat he's on, and that no other tick or retry changes the mistakes. It's
+  also proved that meeting a floor is a crash if he's too fast or too tilted, and otherwise a
+  landing where he came down, and that nothing else is either.
+- **Only starting over brings a mistake back.** It's proved that once your clock has started, only
+  opening a kitchen afresh brings one back, or lowers the time or the retries. The compiler checks
+  that only Start over, Kitchens, and the buttons on the title and on the card for a win can do
+  that. That the page never puts back an earlier copy of the game is only tested.
 - **An empty boiler gives no thrust.** It's proved that his ears never let out more than he has, and
   that with no pressure he stays on the ground or just coasts, whatever is pressed. It's proved too
   that coasting never speeds his climb or his drift, beyond rounding, and that in the air he gains
   no height once he has stopped rising.
-- **The last landing can always be retried.** It's proved that from any state a retry stands him
-  still and upright on his last landing, with the pressure that he landed with, and that neither a
-  crash nor boiling over replaces that landing. That R and the buttons ask for a retry is only
-  tested.
-- **He has to arrive calm, with every dish saved.** It's proved that a tick wins just when he lands
-  in the dining room with no mistake left, at 25 psi or less, and boils him over just when the same
-  landing is above 25 psi. It's also proved that wherever a floor stops his fall, he counts as
-  standing on it. That each kitchen's dining room is just what its floor holds up, and no more, is
-  only tested, by dropping him all along every block.
-- **Stars go by the clock and the retries.** It's proved that both counts start at zero, that the
-  clock counts each tick of a flight and none during a pause, and that going back to a landing or a
-  repair counts as one retry. It's proved that a result has one star, another just when it's within
-  par, and another just when it had no retries. That 120 ticks take a second is only tested, at 10
-  to 144 frames a second. On a slower screen the whole game slows down, clock and all.
-- **A demonstration earns no stars.** It's proved that whatever any handler or task hands to
-  scores.stet as a result is that of a flight that the player has won, under its own kitchen. It's
-  also proved that the autopilot never steers such a flight, and that it never begins from where a
-  demonstration got to, so one that's taken over doesn't count. That scores.stet saves each win from
-  the start and nothing else, that it's shown after a reload, and that the card shows no stars after
-  a takeover, is only tested.
-- **Taking over changes only who is flying.** It's proved that it works just when a demonstration is
-  being watched and hasn't ended, and that it leaves him, his pressure, the dishes, his last landing
-  and the clock exactly as they were. It's proved too that in each tick of the player's flight,
-  taken over or not, steam leaves just the ears that are held. The compiler checks that only the
-  keys and the pads can take over. Which presses do, that they do nothing else but open their ear,
-  and that a demonstration that's left alone takes the same time as ever, are only tested.
+- **The last landing can always be retried.** It's proved that, whatever has happened, a retry
+  stands him still and upright on his last landing, with the pressure that he landed with. Neither a
+  crash nor boiling over replaces that landing.
+- **He has to arrive calm, with every dish saved.** It's proved that he wins just when he lands in
+  the dining room with no mistake left, at 25 psi or less, and boils over just when the same landing
+  is above 25 psi. It's also proved that wherever a floor stops his fall, he counts as standing on
+  it. That the dining room covers all of its floor, and no more, is only tested.
+- **Stars go by the clock and the retries.** It's proved that both start at zero, that the clock
+  counts each tick of a flight and none during a pause, and that going back to a landing or a repair
+  counts as one retry. It's proved that a win has one star, another just when it's within par, and
+  another just when it had no retries. That the clock keeps real time is only tested, at 10 to 144
+  frames a second. On a slower screen the whole game slows down, clock and all.
+- **A demonstration earns no stars,** even if it's taken over. It's proved that every result that's
+  sent to the records is that of a flight that you won in that kitchen, from the start, with no help
+  from the autopilot. That each such win is sent is only tested.
+- **Taking over changes only who is flying.** It's proved that it works just when you're watching a
+  demonstration that hasn't ended, and that it leaves him, his pressure, the dishes, his last
+  landing and the clock exactly as they were. It's proved too that from then on, steam leaves just
+  the ears that are held. The compiler checks that only the keys and the pads can take over. It's
+  only tested that the press does nothing else but open its ear, and that a demonstration that's
+  left alone takes the same time as ever.
 - **A record never gets worse, or better than was flown.** That's proved of adding a result, which
-  also leaves the other kitchens' records alone. A flight of over a day is saved as a day. Reading
-  and writing the browser's storage is only tested.
+  also leaves the other kitchens' records alone. A flight of over a day is saved as a day. Saved
+  records are checked as they're read: if they can't be read, or one has a time below zero or over a
+  day, they all count as none.
 - **The order of repairs matters,** after the Bistro. That's only tested. An autopilot tries every
   order, refueling wherever it can among the places where the demonstration lands. It wins 6 of 24
   in the Brasserie, 2 of 6 in the Pâtisserie, 84 of 720 in the Cellar and 58 of 5,040 in the Grand
   Hotel, and runs dry on the rest, which include the order of the tickets. A better pilot may win
-  more. It's tested that Test my plan passes all of those, and two more in the Cellar.
-- **A plan passes only if it's really won.** Every test ends by flying its whole route afresh, and
-  checking how that ended. It's proved that this check passes only if some way of pressing the two
-  keys, from where Retry would put him, saves the dishes that are left in just that order and serves
-  dinner. That a route is ever found, which leg is named when it isn't, when the verdict goes, and
-  that Watch my plan flies the same flight are only tested.
-- **A place is marked just when he could refuel there.** It's proved that a spot is in a stretch
-  just when some of him is over a solid top, he has room to stand, he's on no ruined dish's mat, and
-  he sees a ruined dish facing one way or the other. Spots are whole units, so the last half unit of
-  an overhang isn't marked. It's also proved which legs there are, and which dishes are ruined in
-  each. That a fall lands him on those spots, and that the page marks the leg that it names, is only
-  tested.
+  more. It's tested that Test my plan passes all the orders that it wins, and two more in the
+  Cellar.
+- **A plan passes only if it's really won.** Test my plan checks that every time, by flying its
+  whole route afresh. It's proved that this check passes only if some way of pressing the two keys
+  saves the dishes that are left in just that order, and serves dinner. It's only tested that it
+  starts from where Retry would put him, that any plan passes, which leg is named when one doesn't,
+  when the verdict goes, and that Watch my plan flies the same flight.
+- **A place is marked just when he could refuel there.** It's proved that a spot is marked just when
+  some of him is over a solid top, he has room to stand, he's on no ruined dish's mat, and he sees a
+  ruined dish facing one way or the other. The last half unit of an overhang isn't marked. It's also
+  proved which legs there are, and which dishes are ruined in each. That a fall lands him on those
+  spots, and that the marks are those of the leg that's named, is only tested.
 - **Looking at, testing or watching a plan changes no flight or record.** The compiler checks that
-  nothing in the planner can tick or retry the flight, and that only Start over and Kitchens there
-  can end it. It's proved that a demonstration can't replace a flight whose clock has started, and
-  that only the player's wins are saved.
-- **The line goes round anything solid.** It's proved that a line between two points joins them, and
-  touches no wall, counter or glass. That one is always found, and that the plan's lines join the
-  right points, is only tested.
-- **A kept plan has each dish once.** It's proved that any list of dishes gives a plan with just its
-  kitchen's tickets: in that order if it has each of them once, and otherwise as they came in.
-  Reading and writing the browser's storage is only tested.
+  nothing in the planner can move him or cost a retry, and that only Start over and Kitchens there
+  can end the flight. It's proved that a demonstration can't replace a flight whose clock has
+  started, or send a result to the records. That keeping a plan leaves the saved records alone is
+  only tested.
+- **The line goes round anything solid.** It's proved that a line that's found joins its two points,
+  and touches no wall, counter or glass. Finding one isn't proved, and it fails in a pause at one
+  small place in the Grand Hotel. That the lines join the right points is only tested.
+- **A kept plan has each dish once.** It's proved that whatever order was kept, the plan has just
+  its kitchen's tickets. They're in that order if it has each of them once, and otherwise as they
+  came in.
+- **He never flies into anything solid.** That's proved while he's in the air. That a landing or a
+  retry leaves him clear of it is only tested, and relies on no kitchen having a step of 10 units or
+  less, which a test checks.
 
-It's proved that he never flies into anything solid, but only tested that a landing or a retry
-leaves him clear of it. That relies on no kitchen having a step of 10 units or less, which a test
-checks. These are only tested too: how he flies, that the beam is drawn over what he sees, and the
-page's controls, figures and maps. The pads are tested with two fingers at once in Chromium, and the
-layout of a flight, a demonstration, a crash and a plan's legs on screens from 320 by 480 and 568 by
-270 up, but neither on a real phone. An autopilot with the same two keys wins every kitchen within
-par. The tests check when sounds are asked for, but nobody has listened to them. The difficulty was
-tuned with the autopilot, and not with people.
-
-The saved records are checked at run time: if they can't be read, or one has a time below zero or
-over a day, they all count as none.
+The pads are tested with two fingers at once in Chromium. The layout of a flight, a demonstration, a
+crash and a plan's legs is tested on 13 screens, from 320 by 480 and 568 by 270 up, with the chef at
+the start. Neither has been tried on a real phone. An autopilot with the same two keys wins every
+kitchen within par. The tests check when sounds are asked for, but nobody has listened to them. The
+difficulty was tuned with the autopilot, and not with people.
 
 ## Where the brief was silent
 
