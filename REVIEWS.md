@@ -56,3 +56,50 @@ line from every point where he can be. No proved rule broke. I had no real phone
 - **Two settled rules can still cost a player something.** One damaged record hides them all, with
   no warning. And Kitchens throws a flight away without asking, though at 360 by 560 and 568 by 270
   the planner puts it where the right pad is in flight.
+
+## 2027-01-09, at d39b5ae
+
+This looks where the review above didn't. The code hasn't changed, so its three bugs still stand. I
+played the released site in Chromium, with no real phone or other browser.
+
+- I pressed Test my plan on all 5,792 orders, in the browser's own JavaScript. The counts that pass
+  agree with README.md, each verdict matched the leg shown, and the slowest took half a second.
+- I won all five kitchens in a row as a player, by replaying the demonstrations' keys, and checked
+  the records. I followed the chef through each of those flights on ten screens.
+- I tried moving tickets in a panel that scrolls, leaving one in the hand, the cards with three
+  buttons, odd window sizes, large text, dark and forced colors, leaving the page and coming back,
+  the sound's levels, an hour on the game's clock, and 600 pauses.
+
+I saw no panic, lost record or broken rule. Both bugs are in the layout.
+
+### Bugs, worst first
+
+**4. On a phone that's held sideways, the card after a setback covers Pause.**
+
+- **Input:** on a touch screen of 667 by 330, save the Bistro's cake, and hold one pad until "Out of
+  steam" appears. Then try to pause. Or take off, hold both pads for 1.5 seconds from 0:02, and
+  try after the crash.
+- **Right answer:** it pauses, as it does at 390 by 664, and as P does. README.md says that a pause
+  stops the clock and lets him test what's left of his plan, which is how he'd choose between the
+  card's Retry last landing and Start over.
+- **What it did:** all of Pause was under the card, which can't be closed. Under "Out of steam" the
+  clock ran on. Every button that led to his plan or Kitchens cost a retry or the whole flight.
+- **Where:** the crash's card hides all of Pause at 568 by 270, 640 by 300, 667 by 330 and 740 by
+  300. It hides three quarters or more at 320 by 480, 360 by 520, 800 by 310 and 800 by 500, where a
+  tap on its middle did nothing. Five of those are among the 13 screens that README.md calls tested.
+
+**5. In a small window that's wider than it's tall, the kitchen shrinks to nothing.**
+
+- **Input:** on a screen of 412 by 380, such as half of a phone's split screen, press Play and then
+  Take off.
+- **Right answer:** the kitchen and the chef can be seen, as they can at 380 by 412.
+- **What it did:** it showed no kitchen and no chef, in the planner or in flight, while the clock
+  ran. Only the small map was left. The planner's first 52 pixels were off the left of the screen.
+- **Where:** at 480 by 320, which is the smallest tested phone turned sideways, the planner has no
+  tower, and the chef in flight is 6 pixels tall. In a window of 500 by 480 he's under 9, though at
+  480 by 500 he's 29. README.md doesn't say that these sizes were tested.
+
+### For the owner to decide
+
+- **"Tap an ear to turn him round" doesn't say which, and only one does.** In the Bistro, tap → at
+  0:02 so that he faces left. More taps of → only let off steam, and the advice stays the same.
