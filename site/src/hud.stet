@@ -32,7 +32,9 @@ pub view Hud() {
     </div>
   </section>
   <Minimap/>
-  <p class="advice" class.inviting={@is_inviting} class.silent={@advice.is_empty()} role="status">{@advice}</p>
+  <p class="advice" class.inviting={@is_inviting} class.silent={@advice.is_empty()} role="status">
+    {@advice}
+  </p>
 }
 
 view Command(name: Str, icon: icons.Drawing, shortcut: Str, on.run) {
