@@ -15,6 +15,26 @@ pub Silence is Speaker {
   fn play(self, _event: Event) {}
 }
 
+// A touch screen, on the title. Frames are slow in Chromium, so this asks for few of them.
+pub fn open_at(width: Int, height: Int) -> BrowserTab {
+  tab = test_tabs.open_blank_tab()
+  tab.add_touch_screen()
+  tab.set_reduced_motion(true)
+  tab.resize(width, height)
+  tab.visit("/")
+  tab.set_frame_rate(10)
+  tab
+}
+
+// The Bistro on a touch screen, at 0:02.
+pub fn start_at(width: Int, height: Int) -> BrowserTab {
+  tab = open_at(width, height)
+  tab.click("Play")
+  tab.click("Take off")
+  wait(2s)
+  tab
+}
+
 pub fn start_planning() -> BrowserTab {
   tab = open_tab("/")
   tab.click("Play")

@@ -1,29 +1,10 @@
 // What covers what, on screens of every shape.
 import test_tabs { BrowserTab, css, wait }
-import ./helpers { Silence, hold }
+import ./helpers { Silence, hold, open_at, start_at }
 import ./levels { Level }
 import ./sound { Speaker }
 
 with test_tabs, Speaker = Silence {}
-
-// Frames are slow in Chromium, so this asks for few of them.
-fn open_at(width: Int, height: Int) -> BrowserTab {
-  tab = test_tabs.open_blank_tab()
-  tab.add_touch_screen()
-  tab.set_reduced_motion(true)
-  tab.resize(width, height)
-  tab.visit("/")
-  tab.set_frame_rate(10)
-  tab
-}
-
-fn start_at(width: Int, height: Int) -> BrowserTab {
-  tab = open_at(width, height)
-  tab.click("Play")
-  tab.click("Take off")
-  wait(2s)
-  tab
-}
 
 fn crash(tab: BrowserTab) {
   hold(tab, ["left", "right"], 1500ms)
