@@ -127,3 +127,13 @@ pub fn psi_shown(tab: BrowserTab) -> Int {
 }
 
 pub fn leg_name(tab: BrowserTab) -> Text { tab.texts(css(".leg-name")).join("") }
+
+// From the start of the Bistro's demonstration, this takes over as the cake is saved, hops, and
+// lets off all his steam. The card that comes of that has the most words and buttons of any.
+pub fn strand(tab: BrowserTab) {
+  expect test_tabs.becomes_true(10s, () => tab.texts(css(".saved")) == ["1 of 2"])
+  hold(tab, ["left", "right"], 200ms)
+  wait(1s)
+  hold(tab, ["left"], 13s)
+  expect tab.is_visible("Out of steam") and tab.is_visible("Back to last repair")
+}

@@ -22,7 +22,7 @@ pub view Hud() {
       <div><dt>"Saved"</dt><dd class="saved">"{@total - game.unfixed.size} of {@total}"</dd></div>
       <div><dt>"Time"</dt><dd class="time">{clock.show_ticks(game.shift.ticks)}</dd></div>
     </dl>
-    <div class="commands row">
+    <div class="commands row" data-retries={game.shift.retries}>
       if game.screen == :watching {
         <Command name="Stop" icon={icons.square} shortcut="Esc" on.run={game.stop_watching()}/>
       } else {

@@ -1,6 +1,5 @@
 // Tapping a button while other fingers are on the screen.
 import test_tabs { BrowserTab, css, wait }
-import ./game
 import ./helpers { Pose, Silence, chef_pose, start_at }
 import ./sound { Speaker }
 
@@ -16,6 +15,8 @@ fn open_ears(tab: BrowserTab) -> List<Text> {
   sides = [("left", "-1"), ("right", "1")]
   sides.filter(it => tab.count(css(".chef .jet[data-side='{it.1}']")) == 1).map(it => "{it.0}")
 }
+
+fn retries(tab: BrowserTab) -> Int? { tab.attribute(css(".commands"), "data-retries")?.to_int() }
 
 test "Pause takes a tap while the other thumb is on a pad" {
   set_time_limit(120s)
@@ -42,5 +43,88 @@ test "a thumb retries once while the other is on a pad, and that ear stays open"
   tap_with_second_finger(tab, button)
   expect tab.count(css(".outcome")) == 0 and open_ears(tab) == ["left"]
   expect chef_pose(tab) == Pose { x: 140.0, y: 36.0, lean: 0.0 }
-  expect game.shift.retries == 1
+  expect retries(tab) == 1
+}
+
+// What the first finger does while the second taps.
+type Grip = off_the_screen | on_a_pad | on_the_kitchen | lifted_in_mid_tap | put_down_in_mid_tap
+
+fn tap_with(tab: BrowserTab, grip: Grip, button: Str) {
+  if grip is :on_a_pad | :lifted_in_mid_tap { tab.finger_down("Left ear", 30, 30) }
+  if grip == :on_the_kitchen { tab.finger_down(css(".stage"), 4, 4) }
+  tab.finger_down(button, 20, 20, finger: 2)
+  if grip == :lifted_in_mid_tap { tab.finger_up() }
+  if grip == :put_down_in_mid_tap { tab.finger_down("Left ear", 30, 30) }
+  tab.finger_up(finger: 2)
+  if grip is not :off_the_screen | :lifted_in_mid_tap { tab.finger_up() }
+}
+
+test "each tap acts once, whatever the other finger did in it or in the tap before" {
+  set_time_limit(120s)
+  tab = start_at(390, 664)
+  for earlier_taps, grip in Grip.all.flat_map(it => [it, it, Grip.off_the_screen]) {
+    tap_with(tab, grip, "Retry")
+    expect retries(tab) == earlier_taps + 1
+  }
+}
+
+test "a finger that slides onto a button or off it doesn't press it" {
+  set_time_limit(120s)
+  (from, to) = each(("Right ear", "Retry"), ("Retry", "Right ear"), ("Retry", "Pause"))
+  tab = start_at(390, 664)
+  if each(false, true) { tab.finger_down("Left ear", 30, 30) }
+  tab.finger_down(from, 20, 20, finger: 2)
+  tab.finger_move(to, 20, 20, finger: 2)
+  tab.finger_up(finger: 2)
+  expect retries(tab) == 0 and tab.is_visible("Pause")
+}
+
+// Between them, these have every kind of card, and every button that's shown beside the pads.
+table Scene | buttons: Int {
+  watching  | 1
+  watched   | 2
+  stranded  | 5
+  served    | 4
+}
+
+fn stage(scene: Scene) -> BrowserTab {
+  tab = helpers.open_at(390, 664)
+  for name in ["Play", "Show me"] { tab.click(name) }
+  match scene {
+    :watching => wait(1s)
+    :watched => wait(24s)
+    :stranded => helpers.strand(tab)
+    :served => {
+      wait(23100ms)
+      tab.press("left")
+      wait(1s)
+    }
+  }
+
+  tab
+}
+
+test "every button beside the pads does what it does for a lone tap, with another finger down" {
+  set_time_limit(120s)
+  scene = Scene.all[each(0..4)]
+  index = each(0..scene.buttons)
+  var outcomes = List<Text>()
+  for grip in [Grip.off_the_screen, Grip.on_the_kitchen] {
+    tab = stage(scene)
+    expect tab.count(css("button:not(.pad)")) == scene.buttons
+    commands = tab.count(css(".commands button"))
+    button = if index < commands {
+      css(".commands button:nth-child({index + 1})")
+    } else {
+      css(".outcome button:nth-child({index - commands + 1})")
+    }
+
+    before = tab.screen()
+    tap_with(tab, grip, button)
+    outcomes.push(tab.screen())
+    expect outcomes.last() != before
+    tab.close()
+  }
+
+  expect outcomes[0] == outcomes[1]
 }
