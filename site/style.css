@@ -30,6 +30,9 @@ main {
   touch-action: manipulation;
 }
 
+/* Otherwise a tap beside another finger could be taken for the start of a pinch. */
+.flying button, .watching button { touch-action: none }
+
 /* The picture spills out of this box to fill the window. The box says where the tower goes. */
 .stage { position: absolute; inset: 0 210px; transition: inset 400ms }
 .title .stage, .planning .stage { inset: 0 max(480px, 50vw - 140px) 0 max(0px, 50vw - 620px) }

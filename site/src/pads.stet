@@ -2,10 +2,14 @@
 import icons { Icon }
 import ./controls { Side }
 import ./game
+import ./taps
 
 pub view Pads() {
   // A finger that was lifted while the pads were gone was never reported.
   task forget_old_fingers { controls.release_pads() }
+
+  // Every button beside the pads takes a tap, whatever the other fingers are holding.
+  task hear_taps { taps.click_for_crowded_taps() }
 
   for side in Side.all { <Pad side={side}/> }
 }
