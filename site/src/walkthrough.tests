@@ -136,3 +136,22 @@ test "once dinner is served, there's nothing left to plan" {
   expect tab.is_visible("Resume") and not tab.is_visible("Next leg") and leg_name(tab) == ""
   expect tab.count(css(".plan-line")) == 0 and not tab.is_visible("Test my plan")
 }
+
+test "a pause beside the hotel's sauce shows the line to the dining room" {
+  set_time_limit(120s)
+  tab = test_tabs.open_tab("/")
+  tab.set_frame_rate(10)
+  helpers.enter(tab, :hotel)
+  tab.click("Show me")
+  test_tabs.wait(67500ms)
+  helpers.hold(tab, ["right"], 1100ms)
+  tab.press("p")
+  pose = helpers.chef_pose(tab)
+  expect (pose.x.round(), pose.y.round()) == (443.0, 1851.0)
+  expect leg_name(tab) == "The whole plan: 1 leg"
+  expect tab.attribute(css(".plan-line"), "points")
+    == "443,-1851 490,-2040 305,-2255 305,-2460 590,-2384"
+  expect not tab.has_text(css("body"), "Something went wrong")
+  tab.click("Resume")
+  expect helpers.chef_pose(tab) == pose
+}
