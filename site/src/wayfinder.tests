@@ -46,11 +46,21 @@ fn touches_a_solid(layout: Kitchen, line: [Point]) -> Bool {
   false
 }
 
+// Each dish, and the dining room.
+fn stops(layout: Kitchen) -> List<Point> {
+  layout.mistakes.map(it => it.center())
+    + [Point { x: layout.dining_room.left + 210, y: layout.dining_room.y + 24 }]
+}
+
+fn expect_a_clear_line(layout: Kitchen, from: Point, to: Point) {
+  line = path(layout, from, to)
+  expect line.first() == from and line.last() == to and not touches_a_solid(layout, line)
+}
+
 test "there's a clear line between any two dishes, and to each from wherever he could be paused" {
   set_time_limit(120s)
   layout = Level.all[each(0..5)].kitchen()
-  goals = layout.mistakes.map(it => it.center())
-    + [Point { x: layout.dining_room.left + 210, y: layout.dining_room.y + 24 }]
+  goals = stops(layout)
 
   // These put him hard against every side and corner of every block.
   xs = Set.of(layout.blocks.flat_map(it => [it.rect.left - 24, it.rect.right + 24]) + [400])
@@ -66,9 +76,22 @@ test "there's a clear line between any two dishes, and to each from wherever he 
   }
 
   for from in starts {
-    for to in goals {
-      line = path(layout, from, to)
-      expect line.first() == from and line.last() == to and not touches_a_solid(layout, line)
+    for to in goals { expect_a_clear_line(layout, from, to) }
+  }
+}
+
+// With a step of 1, this tries every point where he can be, which takes some ten minutes.
+const grid_step = 6
+
+test "there's a clear line from all over every kitchen" {
+  set_time_limit(120s)
+  layout = Level.all[each(0..5)].kitchen()
+  goals = stops(layout)
+  for x in 24..=kitchen.width - 24 by grid_step {
+    for y in 36..=layout.height - 36 by grid_step {
+      if flight.obstacle(F64(x), F64(y), layout.blocks) is none {
+        expect_a_clear_line(layout, Point { x, y }, goals[(x + y) / grid_step % goals.size])
+      }
     }
   }
 }
