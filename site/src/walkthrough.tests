@@ -150,7 +150,7 @@ test "a pause beside the hotel's sauce shows the line to the dining room" {
   expect (pose.x.round(), pose.y.round()) == (443.0, 1851.0)
   expect leg_name(tab) == "The whole plan: 1 leg"
   expect tab.attribute(css(".plan-line"), "points")
-    == "443,-1851 490,-2040 305,-2255 305,-2460 590,-2384"
+    == "443,-1851 490,-2000 305,-2255 305,-2460 590,-2384"
   expect not tab.has_text(css("body"), "Something went wrong")
   tab.click("Resume")
   expect helpers.chef_pose(tab) == pose

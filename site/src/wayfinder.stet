@@ -12,6 +12,10 @@ import ./shift { Shift }
 const clearance = 50
 const turning_room = 75
 
+// In a nook between blocks, there may be no way out that keeps so far off. He always has more room
+// than this himself.
+const tight_clearance = 20
+
 // The autopilot turns a little short of each point, so a way stays this far above a floor.
 const headroom = 100
 
@@ -32,16 +36,16 @@ fn room_between(rect: Rect, point: Point) -> Int {
 }
 
 // A line that begins or ends close to a block may stay that close to it, but no closer.
-fn is_clear(layout: Kitchen, from: Point, to: Point) -> Bool {
+fn is_clear(layout: Kitchen, from: Point, to: Point, gap: Int) -> Bool {
   claim if result { misses_solids(layout, from, to) }
 
-  not layout.blocks.any(it => it.material.stops_chef and comes_too_close(it.rect, from, to))
+  not layout.blocks.any(it => it.material.stops_chef and comes_too_close(it.rect, from, to, gap))
 }
 
-fn comes_too_close(rect: Rect, from: Point, to: Point) -> Bool {
+fn comes_too_close(rect: Rect, from: Point, to: Point, gap: Int) -> Bool {
   claim if rect.is_in_the_way(from, to) { result }
 
-  margin = min(clearance, min(room_between(rect, from), room_between(rect, to)))
+  margin = min(gap, min(room_between(rect, from), room_between(rect, to)))
   margin < 0 or grown(rect, margin).is_crossed(from, to)
 }
 
@@ -77,18 +81,27 @@ spec fn leads_from(layout: Kitchen, start: Point, line: [Point]) -> Bool {
 pub fn path(layout: Kitchen, start: Point, goal: Point) -> List<Point> {
   claim leads_from(layout, start, result) and result.last() == goal
 
+  search(layout, start, goal, clearance)
+    else search(layout, start, goal, tight_clearance)
+    else panic("there's no way from {start.x} {start.y} to {goal.x} {goal.y}")
+}
+
+// The shortest line that keeps `gap` away from anything solid, if there is one.
+fn search(layout: Kitchen, start: Point, goal: Point, gap: Int) -> List<Point>? {
+  claim if result is some(line) { leads_from(layout, start, line) and line.last() == goal }
+
   var unreached = turning_points(layout) + [start, goal]
   var trails: List<Trail> = [Trail { end: start }]
   loop {
     invariant every it in trails { leads_from(layout, start, it.corners + [it.end]) }
 
     trails.sort_by(it => -it.length.to_int_clamped())
-    trail = trails.pop() else panic("there's no way from {start.x} {start.y} to {goal.x} {goal.y}")
+    trail = try trails.pop()
     corners = trail.corners + [trail.end]
     if trail.end == goal { return corners }
     if not unreached.has(trail.end) { continue }
     unreached.retain(it => it != trail.end)
-    for next in unreached.filter(it => is_clear(layout, trail.end, it)) {
+    for next in unreached.filter(it => is_clear(layout, trail.end, it, gap)) {
       trails.push(Trail { corners, end: next, length: trail.length + trail.end.distance_to(next) })
     }
   }
