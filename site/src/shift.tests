@@ -233,3 +233,12 @@ test "in any kitchen, no flight, landing, crash or retry puts him in a wall or o
     }
   }
 }
+
+test "at the very end of a floor, a straight hop lands on that floor again" {
+  (x, y) = each((356.3, 680), (353.7, 360))
+  var shift = dropped(:bistro, x, y, calm, unfixed: Level.bistro.kitchen().mistakes)
+  shift.fall()
+  expect shift.stance == :standing and shift.body.feet().y == y
+  if each(false, true) { shift.retry_landing() }
+  expect shift.hop(ticks: 12) == :landed and shift.body.feet().y == y
+}
