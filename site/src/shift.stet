@@ -150,6 +150,13 @@ pub fn Shift.tick(edit self, ears: Ears) -> Event {
     }
   }
 
+  // He never drops through the spot that he took off from.
+  spec take_off = (old @last_landing).spot
+  spec standing_y = F64(take_off.y) + flight.half_height
+  claim if @stance == :flying and @body.feet().x == take_off.x and old @body.y >= standing_y {
+    not (@body.y < standing_y)
+  }
+
   // Until he lifts off, he can only turn round.
   claim if old @stance == :standing and not is_aloft {
     result == :nothing and @stance == :standing and identical(@body, (old @body).turned_by(ears))

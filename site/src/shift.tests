@@ -242,3 +242,20 @@ test "at the very end of a floor, a straight hop lands on that floor again" {
   if each(false, true) { shift.retry_landing() }
   expect shift.hop(ticks: 12) == :landed and shift.body.feet().y == y
 }
+
+test "wherever he lands in any kitchen, a straight hop brings him back to the same spot" {
+  set_time_limit(120s)
+  level = Level.all[each(0..5)]
+  layout = level.kitchen()
+  for block in layout.blocks {
+    for x in places_over(block.rect, layout) {
+      var shift = dropped(level, x, block.rect.top, calm, unfixed: layout.mistakes)
+      shift.fall()
+      if shift.stance != :standing { continue }
+      spot = shift.body.feet()
+      expect shift.hop(ticks: 12) == :landed and shift.body.feet() == spot
+      shift.retry_landing()
+      expect shift.hop(ticks: 12) == :landed and shift.body.feet() == spot
+    }
+  }
+}
