@@ -103,8 +103,9 @@ pub type Crash = too_fast | too_tilted
 pub type Contact = clear | bump | landing(Point) | crash(Crash)
 pub data Motion { body: Body, contact: Contact }
 
-// One tick of falling, drifting and hitting things.
-pub fn Body.coast(self, blocks: [Block]) -> Motion {
+// One tick of falling, drifting and hitting things. A landing is rounded to a whole unit, which can
+// stand him just off the end of a floor. So the spot that he took off from catches him too.
+pub fn Body.coast(self, blocks: [Block], take_off: Point? = none) -> Motion {
   spec falling = @pulled()
   spec is_too_hard = falling.speed_y < -safe_speed or falling.lean.abs() > safe_lean
 
@@ -113,16 +114,20 @@ pub fn Body.coast(self, blocks: [Block]) -> Motion {
   spec x = if obstacle(drifted, @y, blocks) is none { drifted } else { @x }
   spec y = @y + falling.speed_y * tick_seconds
   spec is_stopped = obstacle(x, y, blocks) is not none
-  spec meets_floor = is_stopped and falling.speed_y < 0.0
+  spec is_back = take_off is some(spot)
+    and x.round().to_int_clamped() == spot.x
+    and y < F64(spot.y) + half_height <= @y
+  spec meets_floor = if is_stopped { falling.speed_y < 0.0 } else { is_back }
 
   // Meeting a floor is a crash if he's too fast or too tilted, and otherwise it's a landing.
   // Nothing else is either.
   claim (result.contact is :landing(_)) == (meets_floor and not is_too_hard)
   claim (result.contact is :crash(_)) == (meets_floor and is_too_hard)
 
-  // He lands where he came down, on the block that stopped him.
+  // He lands where he came down, on the block that stopped him or else where he took off.
   claim if result.contact is :landing(spot) {
-    spot.x == x.round().to_int_clamped() and spot.y == obstacle(x, y, blocks)?.top
+    spot.x == x.round().to_int_clamped()
+      and if is_stopped { spot.y == obstacle(x, y, blocks)?.top } else { spot == take_off }
   }
 
   // In the air, he only goes where his speed takes him.
@@ -130,8 +135,8 @@ pub fn Body.coast(self, blocks: [Block]) -> Motion {
     identical(result.body.x, x) and identical(result.body.y, if is_stopped { @y } else { y })
   }
 
-  // He lands on top of something solid, and never flies into it.
-  claim if result.contact is :landing(spot) {
+  // Any new landing is on top of something solid, and he never flies into it.
+  claim if result.contact is :landing(spot) and spot != take_off {
     blocks.any(block => block.material != :laundry and block.rect.top == spot.y)
   }
 
@@ -158,8 +163,10 @@ pub fn Body.coast(self, blocks: [Block]) -> Motion {
 
   next_y = body.y + body.speed_y * tick_seconds
   match obstacle(body.x, next_y, blocks) {
+    none if take_off is some(spot) and body.comes_down_on(spot, next_y) =>
+      return body.touch_down(spot.y)
     none => body.y = next_y
-    some(rect) if body.speed_y < 0.0 => return body.touch_down(rect)
+    some(rect) if body.speed_y < 0.0 => return body.touch_down(rect.top)
     some(_) => {
       if body.speed_y > 60.0 { contact = :bump }
       body.speed_y *= -bounce
@@ -195,8 +202,12 @@ pub fn Body.landing_fault(self) -> Crash? {
   none
 }
 
-fn Body.touch_down(self, floor: Rect) -> Motion {
-  spot = Point { x: point_near(@x, @y).x, y: floor.top }
+fn Body.comes_down_on(self, spot: Point, next_y: F64) -> Bool {
+  @feet().x == spot.x and next_y < F64(spot.y) + half_height <= @y
+}
+
+fn Body.touch_down(self, floor_y: Int) -> Motion {
+  spot = Point { x: point_near(@x, @y).x, y: floor_y }
   contact: Contact = if @landing_fault() is some(fault) { :crash(fault) } else { :landing(spot) }
   Motion { body: Body.standing_at(spot, @facing), contact }
 }
@@ -212,7 +223,7 @@ pub fn stands_on(floor: Floor, spot: Point) -> Bool {
 pub proof fn stands_on_what_stops_him(body: Body, y: F64, blocks: [Block]) {
   claim if obstacle(body.x, y, blocks) is some(rect)
       and -1_000_000 <= rect.left <= rect.right <= 1_000_000
-      and body.touch_down(rect).contact is :landing(spot) {
+      and body.touch_down(rect.top).contact is :landing(spot) {
     stands_on(Floor { left: rect.left, right: rect.right, y: rect.top }, spot)
   }
 

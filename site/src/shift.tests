@@ -259,3 +259,23 @@ test "wherever he lands in any kitchen, a straight hop brings him back to the sa
     }
   }
 }
+
+test "a floor stops his fall up to 24 units past its end, and no farther" {
+  (x, y, stance) = each(
+    (356.01, 680, Stance.standing),
+    (356.0, 680, Stance.flying),
+    (353.99, 360, Stance.standing),
+    (354.0, 360, Stance.flying),
+  )
+  var shift = dropped(:bistro, x, y, calm, unfixed: Level.bistro.kitchen().mistakes)
+  shift.fall()
+  expect shift.stance == stance
+}
+
+test "a hop from the very end of a floor comes back, though one ear is shut a little late" {
+  var shift = dropped(:bistro, 356.3, 680, calm, unfixed: Level.bistro.kitchen().mistakes)
+  shift.fall()
+  shift.hold(both, 12)
+  shift.hold(each(Ears { left: true }, Ears { right: true }), 3)
+  expect shift.hop(ticks: 0) == :landed and shift.body.feet() == Point { x: 356, y: 680 }
+}

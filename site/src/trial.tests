@@ -1,4 +1,5 @@
 import random
+import ./geometry { Point }
 import ./helpers { to_the_cake }
 import ./kitchen { Dish, Kitchen }
 import ./orders { winning_orders }
@@ -104,4 +105,18 @@ test "wherever he has landed, and whatever is left, there's a verdict on one of 
       :gave_up(legs_flown) => 0 <= legs_flown < legs.size
     }
   }
+}
+
+test "a watched plan that stops on the very end of the cellar's low wall keeps its time" {
+  order = plan_of(:cellar, [:sundae, :cake, :soup, :toast, :roast, :sauce])
+  :served(route) = try_plan(:cellar, order, Shift(Level.cellar.kitchen())) else panic("it gave up")
+  var session = Session(), landings = Set<Point>()
+  session.open(:cellar)
+  session.hand_to_pilot(:watching, route: route)
+  while session.shift.is_running() {
+    _ = session.tick(Ears {})
+    landings.add(session.shift.last_landing.spot)
+  }
+
+  expect landings.has(Point { x: 234, y: 90 }) and session.shift.ticks == 15428
 }
