@@ -4,6 +4,7 @@ import ./helpers {
 }
 import ./kitchen { Dish }
 import ./levels { Level }
+import ./routes
 import ./sound { Speaker }
 
 with test_tabs, Speaker = Silence {}
@@ -147,4 +148,17 @@ test "the small map shows where he is, and where each dish is" {
   expect ["cx", "cy"].map(name => tab.attribute(css(".you"), name) else "") == ["140", "-36"]
   expect tab.attribute(css(".pin[data-dish=sauce]"), "transform")
     == "translate(130 -418) scale(3.6)"
+}
+
+test "a retry before the first tick can be resumed or started over, and then costs no star" {
+  set_time_limit(120s)
+  tab = start_flying()
+  tab.press("r")
+  tab.press("p")
+  expect tab.texts(css(".planner > .row:not(.stepper) button"))
+    == ["Resume", "Start over", "Kitchens"]
+  tab.click("Start over")
+  tab.click("Take off")
+  fly(tab, routes.route(:bistro))
+  expect tab.count(css(".awards .won")) == 3
 }
