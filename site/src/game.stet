@@ -25,6 +25,7 @@ pub var spotlight: Dish? = none
 
 pub live screen = @session.screen
 pub live is_assisted = @session.is_assisted
+pub live has_begun = @session.has_begun()
 pub live level = @session.level
 pub live shift = @session.shift
 pub live layout = @level.kitchen()

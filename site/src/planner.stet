@@ -12,7 +12,6 @@ import ./tester { Tester }
 import ./walkthrough
 
 pub view Planner() {
-  live has_begun = game.shift.ticks > 0 or game.is_assisted
   live has_legs = not walkthrough.legs.is_empty()
 
   <section class="planner paper" class.has-legs={@has_legs} aria-label="Plan">
@@ -40,16 +39,16 @@ pub view Planner() {
     </div>
     <div class="row">
       <button class="primary" autofocus on.click={game.fly()}>
-        if @has_begun { "Resume" } else { "Take off" }
+        if game.has_begun { "Resume" } else { "Take off" }
       </button>
-      if @has_begun {
+      if game.has_begun {
         <StartOver/>
       } else {
         <button on.click={game.watch()}>"Show me"</button>
       }
       <LeaveKitchen/>
     </div>
-    if @has_legs { <Tester has_begun={@has_begun}/> }
+    if @has_legs { <Tester has_begun={game.has_begun}/> }
     <Settings/>
   </section>
 }

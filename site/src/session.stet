@@ -34,9 +34,11 @@ pub type Session {
   claim every pub method {
     if not old @is_assisted and @is_assisted { @is_demonstration() }
   }
-  // Once the player's clock has started, only `open` can bring a mistake back or lower a count.
+  // A flight that looks new is new.
+  claim if not @has_begun() { @shift.is_fresh(@level.kitchen()) and not @is_assisted }
+  // Once the player has a tick or a retry, only `open` can bring a mistake back or lower a count.
   claim every pub method except [open] {
-    if not old @is_demonstration() and old @shift.ticks > 0 {
+    if not old @is_demonstration() and (old @shift.ticks > 0 or old @shift.retries > 0) {
       not @is_demonstration() and @level == old @level and @shift.continues(old @shift)
     }
   }
@@ -55,6 +57,9 @@ pub fn Session.new() -> Session {
 }
 
 pub fn Session.is_demonstration(self) -> Bool { @screen is :title | :watching }
+
+// Whether there's a flight to resume or start over.
+pub fn Session.has_begun(self) -> Bool { @shift.ticks > 0 or @is_assisted }
 
 // Starts a kitchen from the beginning, which may be the one that's open.
 pub fn Session.open(edit self, level: Level) {
