@@ -59,7 +59,7 @@ pub fn Session.new() -> Session {
 pub fn Session.is_demonstration(self) -> Bool { @screen is :title | :watching }
 
 // Whether there's a flight to resume or start over.
-pub fn Session.has_begun(self) -> Bool { @shift.ticks > 0 or @is_assisted }
+pub fn Session.has_begun(self) -> Bool { @shift.ticks > 0 or @shift.retries > 0 or @is_assisted }
 
 // Starts a kitchen from the beginning, which may be the one that's open.
 pub fn Session.open(edit self, level: Level) {
@@ -79,9 +79,9 @@ pub fn Session.open(edit self, level: Level) {
 // With no `route`, it flies the kitchen's own.
 pub fn Session.hand_to_pilot(edit self, behind: Screen, route: List<Step>? = none) {
   proved require behind is :title | :watching
-  claim if not old @is_demonstration() and old @shift.ticks > 0 { identical(self, old self) }
+  claim if not old @is_demonstration() and old @has_begun() { identical(self, old self) }
 
-  if not @is_demonstration() and @shift.ticks > 0 { return }
+  if not @is_demonstration() and @has_begun() { return }
   @shift = Shift(@level.kitchen())
   @pilot = Pilot(route else routes.route(@level))
   @is_assisted = true
