@@ -204,3 +204,38 @@ test "a flight that's taken over earns no stars, even after a pause, and the nex
   fly(tab, routes.route(:bistro))
   expect tab.count(css(".awards .won")) == 3 and tab.stored(:local, "chef-records") is not none
 }
+
+fn plan_on_a_small_phone() -> BrowserTab {
+  tab = helpers.open_at(360, 560)
+  tab.set_frame_rate(20)
+  tab.tap("Play")
+  wait(1s)
+  tab
+}
+
+test "a double tap on Show me leaves the demonstration to play" {
+  set_time_limit(120s)
+  tab = plan_on_a_small_phone()
+  button = tab.bounding_box("Show me")
+  tab.tap("Show me")
+  wait(150ms)
+
+  // The second tap falls on the pad that has come up there.
+  pad = tab.bounding_box("Right ear")
+  (x, y) = (button.x + button.width / 2.0 - pad.x, button.y + button.height / 2.0 - pad.y)
+  tab.finger_down("Right ear", x, y)
+  tab.finger_up()
+  expect commands(tab) == ["Stop"]
+  wait(8750ms)
+  expect saved_and_time(tab) == ["1 of 2", "0:08.9"] and commands(tab) == ["Stop"]
+}
+
+test "a pad takes over at 0:01, and a key at 0:00.1" {
+  set_time_limit(120s)
+  is_key = each(false, true)
+  tab = plan_on_a_small_phone()
+  tab.tap("Show me")
+  wait(if is_key { 100ms } else { 1s })
+  if is_key { tab.press("right") } else { tab.tap("Right ear") }
+  expect commands(tab) == ["Retry", "Pause"]
+}
