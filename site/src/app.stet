@@ -67,7 +67,7 @@ claim never uses Session.take_over except [hear_key, Pads]
 fn hear_key(event: KeyEvent) {
   if event.ctrl or event.meta or event.alt { return }
   if controls.is_ear_key(event.code) {
-    if controls.is_new_press(event) { game.take_over() }
+    if controls.is_new_press(event) { game.take_over(:key) }
 
     // A key that's pressed during a pause counts, so he can resume with his ears already open.
     controls.press_key(event.code)

@@ -10,7 +10,7 @@ import ./pilot { Step }
 import ./records
 import ./saved_plans
 import ./scores
-import ./session { Session }
+import ./session { Control, Session }
 import ./sound { Speaker }
 import ./soundtrack
 import ./steam { Steam }
@@ -86,8 +86,8 @@ pub fn fly() {
 }
 
 // Call this before the press is noted, since it forgets any earlier taps.
-pub fn take_over() {
-  if @session.take_over() { begin_flying() }
+pub fn take_over(control: Control) {
+  if @session.take_over(control) { begin_flying() }
 }
 
 fn begin_flying() {

@@ -38,6 +38,6 @@ view Pad(side: Side) {
 }
 
 fn press(pointer: Int, side: Side) {
-  game.take_over()
+  game.take_over(:pad)
   controls.press_pad(pointer, side)
 }

@@ -1,6 +1,7 @@
 // Which kitchen is open, which screen is up, and who is flying. The page's handlers can only reach
 // the shift through these methods, so the claims on the type hold whatever they do.
 import ./boiler { Ears }
+import ./flight
 import ./levels { Level }
 import ./pilot { Pilot, Step }
 import ./routes
@@ -9,6 +10,9 @@ import ./shift { Event, Shift }
 // The shift stands still while the player is planning, so that's also the pause screen. The
 // autopilot flies behind the title, and while the player is watching.
 pub type Screen = title | planning | flying | watching
+
+// What an ear was pressed with.
+pub type Control = key | pad
 
 pub type Session {
   pub readonly level: Level,
@@ -88,9 +92,12 @@ pub fn Session.hand_to_pilot(edit self, behind: Screen, route: List<Step>? = non
   @screen = behind
 }
 
-// Hands the chef to the player, just as he is. Returns false if there's nothing to take over.
-pub fn Session.take_over(edit self) -> Bool {
-  claim result == (old @screen == :watching and old @shift.is_running())
+// Hands the chef to the player, just as he is. Returns false if this press doesn't take over.
+pub fn Session.take_over(edit self, control: Control) -> Bool {
+  spec has_had_half_a_second = 2 * old @shift.ticks >= flight.ticks_per_second
+  claim result == (old @screen == :watching
+    and old @shift.is_running()
+    and (control == :key or has_had_half_a_second))
   claim if result { @screen == :flying } else { identical(self, old self) }
   claim identical(@shift, old @shift) and @level == old @level
 

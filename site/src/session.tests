@@ -41,7 +41,7 @@ test "whenever he's taken over, he flies on from there by the player's ears alon
   var session = watching(:bistro)
   session.run(moment)
   var alone = copy session.shift
-  expect session.take_over() and session.screen == :flying and session.is_assisted
+  expect session.take_over(:key) and session.screen == :flying and session.is_assisted
   for ears in presses {
     for _ in 0..30 { expect session.tick(ears) == alone.tick(ears) }
   }
@@ -64,5 +64,5 @@ test "a demonstration keeps its time whatever is held, and can't be taken over o
   var session = watching(level)
   for _ in 0..10_000 { _ = session.tick(held) }
   expect session.shift.stance == :served and session.shift.ticks == demonstration_ticks(level)
-  expect not session.take_over() and session.screen == :watching
+  expect not session.take_over(:key) and session.screen == :watching
 }

@@ -239,3 +239,21 @@ test "a pad takes over at 0:01, and a key at 0:00.1" {
   if is_key { tab.press("right") } else { tab.tap("Right ear") }
   expect commands(tab) == ["Retry", "Pause"]
 }
+
+test "a press on a pad in any demonstration's first half second never takes over, and the next does" {
+  set_time_limit(120s)
+  (start, pad) = each(("Show me", "Left ear"), ("Watch my plan", "Right ear"))
+  (delay, is_early) = each((0ms, true), (450ms, true), (500ms, false))
+  tab = start_planning()
+  tab.set_frame_rate(20)
+  tab.click("Test my plan")
+  tab.click(start)
+  wait(delay)
+  tab.hover(pad)
+  tab.pointer_down()
+  wait(1s)
+  tab.pointer_up()
+  expect (commands(tab) == ["Stop"]) == is_early
+  tab.click(pad)
+  expect commands(tab) == ["Retry", "Pause"]
+}
