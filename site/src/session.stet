@@ -102,6 +102,9 @@ pub fn Session.take_over(edit self, control: Control) -> Bool {
   claim identical(@shift, old @shift) and @level == old @level
 
   if @screen != :watching or not @shift.is_running() { return false }
+
+  // A pad may come up just where the second half of a double tap falls.
+  if control == :pad and @shift.ticks < flight.ticks_per_second / 2 { return false }
   @pilot = none
   @screen = :flying
   true
