@@ -38,34 +38,54 @@ const screens: List<(Int, Int)> = [
   (768, 954), (800, 500), (800, 700), (1024, 625), (1280, 800),
 ]
 
-// Names each of these parts that's off the screen, and each pair that overlaps, on every screen.
-fn clashes(tab: BrowserTab, parts: [Str]) -> List<Text> {
+// Names each of these parts that's off the screen, and each pair that overlaps.
+fn clashes_at(tab: BrowserTab, width: Int, height: Int, parts: [Str]) -> List<Text> {
   var found = List<Text>()
-  for (width, height) in screens {
-    tab.resize(width, height)
-    shown = parts.filter(it => tab.is_visible(css(it)))
-    boxes = shown.map(it => tab.bounding_box(css(it)))
-    for i, box in boxes {
-      fits = 0.0 <= box.x <= F64(width) - box.width and 0.0 <= box.y <= F64(height) - box.height
-      if not fits { found.push("{width}×{height}: {shown[i]} is cut off") }
-      for j in 0..i {
-        if box.overlaps(boxes[j]) { found.push("{width}×{height}: {shown[i]} is on {shown[j]}") }
-      }
+  shown = parts.filter(it => tab.is_visible(css(it)))
+  boxes = shown.map(it => tab.bounding_box(css(it)))
+  for i, box in boxes {
+    fits = 0.0 <= box.x <= F64(width) - box.width and 0.0 <= box.y <= F64(height) - box.height
+    if not fits { found.push("{width}×{height}: {shown[i]} is cut off") }
+    for j in 0..i {
+      if box.overlaps(boxes[j]) { found.push("{width}×{height}: {shown[i]} is on {shown[j]}") }
     }
   }
 
   found
 }
 
+fn clashes(tab: BrowserTab, parts: [Str]) -> List<Text> {
+  var found = List<Text>()
+  for (width, height) in screens {
+    tab.resize(width, height)
+    found += clashes_at(tab, width, height, parts)
+  }
+
+  found
+}
+
+const flight_parts: List<Str> = [
+  ".chef", ".gauge", "dl", "[aria-label=Retry]", "[aria-label=Pause]", ".minimap", ".advice",
+  ".pad.left", ".pad.right",
+]
+
+test "in a small window that's wider than it's tall, the tower and then the chef can be seen" {
+  set_time_limit(120s)
+  (width, height) = each((412, 380), (480, 320), (500, 480))
+  tab = plan_at(width, height, :bistro)
+  expect clashes_at(tab, width, height, [".stage", ".planner"]) == []
+  expect tab.bounding_box(css(".stage .wall")).width >= 60.0
+  tab.click("Take off")
+  wait(2s)
+  expect tab.bounding_box(css(".chef")).height >= 15.0
+  expect clashes_at(tab, width, height, flight_parts) == []
+}
+
 test "on any screen, the chef, the instruments and the controls are whole and apart" {
   set_time_limit(120s)
   tab = start_at(1280, 800)
-  parts = [
-    ".chef", ".gauge", "dl", "[aria-label=Retry]", "[aria-label=Pause]", ".minimap", ".advice",
-    ".pad.left", ".pad.right",
-  ]
-  expect parts.all(it => tab.is_visible(css(it)))
-  expect clashes(tab, parts) == []
+  expect flight_parts.all(it => tab.is_visible(css(it)))
+  expect clashes(tab, flight_parts) == []
 }
 
 test "on any screen, the card after a flight is whole, and keeps off the pads" {
