@@ -33,10 +33,22 @@ test "on a narrow phone, Pause is on the screen" {
 }
 
 // Phones upright and sideways, less the browser's own bars, and then tablets and windows.
-const screens: List<(Int, Int)> = [
+const devices: List<(Int, Int)> = [
   (320, 480), (360, 560), (390, 664), (568, 270), (640, 300), (667, 330), (844, 340), (915, 412),
   (768, 954), (800, 500), (800, 700), (1024, 625), (1280, 800),
 ]
+
+// Any window that's at least as large as one of these has to be playable.
+const smallest: List<(Int, Int)> = [(320, 480), (380, 380), (480, 320), (568, 270)]
+
+// A layout is tightest at those limits, and just past each size at which the styles change.
+const widths: List<Int> = [320, 380, 381, 480, 567, 568, 680, 800, 940]
+const heights: List<Int> = [270, 320, 380, 401, 480, 541, 621]
+
+const screens: List<(Int, Int)> = devices
+  + widths
+    .flat_map(width => heights.map(height => (width, height)))
+    .filter(it => smallest.any(least => it.0 >= least.0 and it.1 >= least.1))
 
 // Names each of these parts that's off the screen, and each pair that overlaps.
 fn clashes_at(tab: BrowserTab, width: Int, height: Int, parts: [Str]) -> List<Text> {
@@ -54,14 +66,22 @@ fn clashes_at(tab: BrowserTab, width: Int, height: Int, parts: [Str]) -> List<Te
   found
 }
 
-fn clashes(tab: BrowserTab, parts: [Str]) -> List<Text> {
+fn on_every_screen(tab: BrowserTab, faults: fn(Int, Int) -> List<Text>) -> List<Text> {
   var found = List<Text>()
   for (width, height) in screens {
     tab.resize(width, height)
-    found += clashes_at(tab, width, height, parts)
+    found += faults(width, height)
   }
 
   found
+}
+
+fn clashes(tab: BrowserTab, parts: [Str]) -> List<Text> {
+  on_every_screen(tab, (width, height) => clashes_at(tab, width, height, parts))
+}
+
+fn fault_if(is_wrong: Bool, width: Int, height: Int, fault: Str) -> List<Text> {
+  if is_wrong { ["{width}×{height}: {fault}"] } else { [] }
 }
 
 const flight_parts: List<Str> = [
@@ -86,6 +106,37 @@ test "on any screen, the chef, the instruments and the controls are whole and ap
   tab = start_at(1280, 800)
   expect flight_parts.all(it => tab.is_visible(css(it)))
   expect clashes(tab, flight_parts) == []
+}
+
+test "on any screen, the chef is at least 15 pixels tall" {
+  set_time_limit(120s)
+  tab = start_at(1280, 800)
+  faults = on_every_screen(tab, (width, height) => {
+    fault_if(tab.bounding_box(css(".chef")).height < 15.0, width, height, "he's too small")
+  })
+
+  expect faults == []
+}
+
+test "on any screen, the whole tower is seen beside the title or the planner, which is whole" {
+  set_time_limit(120s)
+  (panel, level) =
+    each((".title-card", none), (".planner", some(Level.bistro)), (".planner", some(Level.hotel)))
+  tab = if level is some(chosen) { plan_at(1280, 800, chosen) } else { open_at(1280, 800) }
+  tower = ".wall > rect"
+  expect tab.is_visible(css(tower)) and tab.is_visible(css(panel))
+  faults = on_every_screen(tab, (width, height) => {
+    clashes_at(tab, width, height, [tower, panel])
+      + fault_if(
+        tab.bounding_box(css(tower)).height < 80.0,
+        width,
+        height,
+        "the tower is too small",
+      )
+      + fault_if(tab.overflows_horizontally(css(panel)), width, height, "the panel is too narrow")
+  })
+
+  expect faults == []
 }
 
 test "on any screen, the card after a flight is whole, and keeps off the pads" {
