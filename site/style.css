@@ -71,7 +71,21 @@ h2 { font: italic 700 1.9rem / 1.1 var(--font-heading); color: var(--tomato) }
   :root { --pad-height: 92px; --pad-margin: 16px }
   .stage { inset: 84px 0 150px }
   .title .stage { inset: 0 0 62% }
-  .planning .stage { inset: 0 0 50% }
+  .planning .stage { inset: 0 0 calc(50% + 8px) }
+  .paper { padding: 14px; gap: 10px }
+  h2 { font-size: 1.5rem }
+}
+
+@media (orientation: portrait) and (max-height: 479px) {
+  :root { --pad-height: 68px; --pad-margin: 12px }
+  .stage { bottom: 134px }
+}
+
+/* A small wide window has room for one narrow column of instruments, and no map. */
+@media (orientation: landscape) and (max-width: 567px) {
+  :root { --pad-height: 68px; --pad-margin: 12px }
+  .stage { inset: 40px 4px 76px 140px }
+  .title .stage, .planning .stage { inset: 0 calc(70% + 12px) 0 4px }
   .paper { padding: 14px; gap: 10px }
   h2 { font-size: 1.5rem }
 }

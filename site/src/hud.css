@@ -50,3 +50,11 @@ dd { margin: 0; font-size: 1.2rem; font-weight: 700; font-variant-numeric: tabul
   dl { order: 0; grid-column: auto; max-width: 200px }
   .advice { inset: auto 12px var(--above-pads) }
 }
+
+@media (orientation: landscape) and (max-width: 567px) {
+  .instruments { left: 8px; width: 124px; grid-template-columns: 1fr }
+  .instruments > :global(.gauge) { width: 96px; justify-self: center }
+  dl { order: 0; grid-column: auto }
+  .commands { grid-template-columns: 1fr 1fr }
+  .advice { inset: 8px 8px auto 140px; font-size: 0.8rem }
+}

@@ -42,7 +42,7 @@ const devices: List<(Int, Int)> = [
 const smallest: List<(Int, Int)> = [(320, 480), (380, 380), (480, 320), (568, 270)]
 
 // A layout is tightest at those limits, and just past each size at which the styles change.
-const widths: List<Int> = [320, 380, 381, 480, 567, 568, 680, 800, 940]
+const widths: List<Int> = [320, 350, 380, 381, 480, 567, 568, 680, 800, 940]
 const heights: List<Int> = [270, 320, 380, 401, 480, 541, 621]
 
 const screens: List<(Int, Int)> = devices

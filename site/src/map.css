@@ -42,6 +42,6 @@
 .laundry { fill: #a9c6e8 }
 .you { fill: #fff; stroke: var(--ink); stroke-width: 16 }
 
-@media (orientation: portrait) {
+@media (orientation: portrait), (max-width: 567px) {
   .minimap { display: none }
 }

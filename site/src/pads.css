@@ -29,7 +29,7 @@
   small { display: none }
 }
 
-@media (orientation: portrait) {
+@media (orientation: portrait), (max-width: 567px) {
   .pad { width: calc(50% - 18px) }
   .left { left: 12px }
   .right { right: 12px }

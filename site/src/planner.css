@@ -41,3 +41,14 @@ hgroup > * { margin: 0 }
   .tickets { overflow: visible; order: 1 }
   .settings { order: 2 }
 }
+
+@media (orientation: landscape) and (max-width: 567px) {
+  .planner { right: 8px; width: 70%; max-height: calc(100% - 16px) }
+  .planner.has-legs { scroll-padding-top: 120px }
+}
+
+/* In the narrowest panels, the longest names leave no room for a picture. */
+@media (max-width: 349px), (orientation: landscape) and (max-width: 479px) {
+  .ticket { gap: 4px }
+  .ticket svg { display: none }
+}

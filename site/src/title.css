@@ -49,12 +49,17 @@ li { margin: 0 }
 
 @media (orientation: portrait) {
   .title-card { inset: auto 8px 8px; width: auto; max-height: 62%; padding: 14px; gap: 10px; translate: none }
-  h1 { font-size: 2.3rem }
-  header svg { width: 68px }
+}
+
+@media (orientation: landscape) and (max-width: 567px) {
+  .title-card { right: 8px; width: 70%; padding: 14px; gap: 10px }
+}
+
+@media (orientation: portrait), (max-width: 567px) {
   p { font-size: 0.9rem }
 }
 
-@media (max-height: 500px) {
+@media (orientation: portrait), (max-width: 567px), (max-height: 500px) {
   h1 { font-size: 2.3rem }
   header svg { width: 68px }
 }
