@@ -26,6 +26,33 @@ test "on a phone that's held sideways, the clock and the chef can be seen" {
   expect not tab.bounding_box(css(".chef")).overlaps(tab.bounding_box(css(".advice")))
 }
 
+fn expect_pause_to_work_beside_the_card(tab: BrowserTab) {
+  expect not tab.bounding_box("Pause").overlaps(tab.bounding_box(css(".outcome")))
+  before = (tab.texts(css(".outcome h2")), tab.texts(css("dd")))
+  tab.tap("Pause")
+  wait(1s)
+  tab.tap("Resume")
+  expect (tab.texts(css(".outcome h2")), tab.texts(css("dd"))) == before
+  expect tab.attribute(css(".commands"), "data-retries") == "0"
+}
+
+test "on a phone that's held sideways, Pause stops the clock when he's out of steam" {
+  set_time_limit(120s)
+  tab = open_at(667, 330)
+  for name in ["Play", "Show me"] { tab.click(name) }
+  helpers.strand(tab)
+  expect_pause_to_work_beside_the_card(tab)
+  expect tab.texts(css(".saved")) == ["1 of 2"]
+}
+
+test "Pause works after a crash, and Resume brings the card back" {
+  set_time_limit(120s)
+  (width, height) = each((320, 480), (568, 270), (800, 500))
+  tab = start_at(width, height)
+  crash(tab)
+  expect_pause_to_work_beside_the_card(tab)
+}
+
 test "on a narrow phone, Pause is on the screen" {
   set_time_limit(120s)
   pause = start_at(320, 480).bounding_box("Pause")
