@@ -166,13 +166,60 @@ test "on any screen, the whole tower is seen beside the title or the planner, wh
   expect faults == []
 }
 
-test "on any screen, the card after a flight is whole, and keeps off the pads" {
-  set_time_limit(120s)
-  tab = start_at(1280, 800)
-  crash(tab)
-  parts = [".outcome", ".pad.left", ".pad.right"]
+// A card that was too tall would scroll, so its buttons have to be inside it.
+fn faults_of_the_card(tab: BrowserTab, commands: [Str]) -> List<Text> {
+  parts = [".outcome", ".pad.left", ".pad.right"] + commands
   expect parts.all(it => tab.is_visible(css(it)))
-  expect clashes(tab, parts) == []
+  on_every_screen(tab, (width, height) => {
+    card = tab.bounding_box(css(".outcome"))
+    is_whole = not tab.overflows_horizontally(css(".outcome"))
+      and tab.bounding_boxes(css(".outcome button"))
+        .all(it => it.y + it.height <= card.y + card.height)
+
+    clashes_at(tab, width, height, parts)
+      + fault_if(not is_whole, width, height, "it has to scroll")
+  })
+}
+
+type Ending = too_fast | too_tilted | out_of_steam | boiled_over | served
+
+fn reach(ending: Ending) -> BrowserTab {
+  tab = open_at(568, 270)
+  tab.click("Play")
+  tab.click(if ending is :out_of_steam | :served { "Show me" } else { "Take off" })
+  match ending {
+    :too_fast => {
+      wait(2s)
+      crash(tab)
+    }
+    :too_tilted => {
+      wait(3s)
+      tab.key_down("left")
+      hold(tab, ["right"], 300ms)
+      wait(2s)
+      expect tab.is_visible("Upside-down cake")
+    }
+    :out_of_steam => helpers.strand(tab)
+    :boiled_over => {
+      tab.set_frame_rate(20)
+      helpers.fly(tab, helpers.to_the_guests_angry)
+      expect tab.is_visible("The chef boils over!")
+    }
+    :served => {
+      wait(23100ms)
+      tab.press("left")
+      wait(1s)
+      expect tab.is_visible("Dinner is served!")
+    }
+  }
+
+  tab
+}
+
+test "on any screen, the card after a flight is whole, and keeps off the pads, Retry and Pause" {
+  set_time_limit(180s)
+  tab = reach(Ending.all[each(0..5)])
+  expect faults_of_the_card(tab, ["[aria-label=Retry]", "[aria-label=Pause]"]) == []
 }
 
 test "on any screen, a demonstration's advice, Stop and last card are whole, and keep off the pads" {
@@ -187,7 +234,7 @@ test "on any screen, a demonstration's advice, Stop and last card are whole, and
   expect parts.all(it => tab.is_visible(css(it)))
   expect clashes(tab, parts) == []
   wait(22s)
-  expect tab.is_visible("My turn") and clashes(tab, [".outcome", ".pad.left", ".pad.right"]) == []
+  expect tab.is_visible("My turn") and faults_of_the_card(tab, ["[aria-label=Stop]"]) == []
 }
 
 fn plan_at(width: Int, height: Int, level: Level) -> BrowserTab {

@@ -98,7 +98,7 @@ test "a chef who is stranded by a gentle landing can go back to his last repair"
 test "arriving angry shocks the guests, and that landing can be retried too" {
   set_time_limit(120s)
   tab = start_flying()
-  fly(tab, to_the_cake + [:pass(450, 470), :land(150, 360), :pass(270, 790), :land(500, 680)])
+  fly(tab, helpers.to_the_guests_angry)
   expect title(tab) == "The chef boils over!" and tab.count(css(".dining-room.shocked")) == 1
   expect psi_shown(tab) > 25 and tab.has_text(css(".outcome"), "at {psi_shown(tab)} psi")
   tab.click("Retry last landing")
