@@ -34,3 +34,8 @@
   .left { left: 12px }
   .right { right: 12px }
 }
+
+/* A low pad has to fit its keys' names too. */
+@media (max-height: 479px), (max-width: 567px) {
+  .pad { line-height: 1.05 }
+}
