@@ -80,8 +80,9 @@ test "there's a clear line between any two dishes, and to each from wherever he 
   }
 }
 
-// With a step of 1, this tries every point where he can be, which takes some ten minutes.
-const grid_step = 6
+// With a step of 1, this tries every point where he can be, which takes a few minutes. Do that
+// after changing a kitchen or the search.
+const grid_step = 3
 
 test "there's a clear line from all over every kitchen" {
   set_time_limit(120s)
