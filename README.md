@@ -17,6 +17,8 @@ On a touch screen, press the two pads. The planning screen can swap the ears, tu
 and have an autopilot show you a way through. A kitchen has three stars: for serving dinner, for
 making par and for needing no retries. Your browser remembers them.
 
+It needs a window of at least **320 by 480, 380 by 380, 480 by 320 or 568 by 270.**
+
 It's a page of HTML and SVG, written in Stet. **Stet's pages are experimental,** and this one has
 been tried only in Chromium. It needs Node 22.15 or later to run and test.
 
@@ -25,11 +27,16 @@ been tried only in Chromium. It needs Node 22.15 or later to run and test.
     stet test           # runs the tests
     stet release        # writes the site to site/dist
 
-## Open question
+## Thumbs and small windows
 
-- Should a flight that's taken over from the autopilot earn anything? Today it earns no star and no
-  best time, since a demonstration earns none. Otherwise one tap just before the last landing would
-  win all three stars in any kitchen.
+- **You can always pause a flight or retry its last landing,** by key or by thumb. Every button
+  that's shown beside the pads acts on a tap, once, whatever other fingers are holding. A finger
+  that slides onto a button or off it doesn't press it. The planner's buttons take only a lone tap.
+- **A pad that's still held after a retry keeps its ear open,** as a key does.
+- **In any window that's large enough,** the planner shows the whole tower and stays on the screen,
+  and in flight the chef is at least 15 pixels tall. The small map is left out of a window that's
+  upright, or under 568 wide.
+- **No card covers Retry, Pause or the pads.**
 
 ## Taking over
 
@@ -40,11 +47,14 @@ During Show me or Watch my plan, a press of either ear, by key or by pad, hands 
 - **Only a new press takes over.** A key that was already down doesn't, though it holds its ear open
   once another press has. The flight behind the title can't be taken over, and nor can a
   demonstration that has ended, which shows no advice.
+- **A press on a pad in the first half second doesn't,** however long it's held, since it may be the
+  rest of a double tap. It then counts as a key that was already down. A key takes over at once.
 - **Retry and Pause then work as usual.** Retry goes back to his last landing, whoever made it. A
   pause shows the legs that are left of your plan, whose order is unchanged and whose verdict has
   gone. Start over gives a fresh kitchen.
 - **That flight earns no stars and sets no record,** however early you took over, and its card says
-  so when dinner is served. The next one that you fly from the start counts as usual.
+  so when dinner is served. Otherwise one tap just before the last landing would win all three. The
+  next one that you fly from the start counts as usual.
 
 ## Planning
 
@@ -56,7 +66,10 @@ flight or your records, and you may still fly any order, tested or not.
   earlier legs look saved and give no light. Once dinner is served, there are no legs and no test.
 - **Places to refuel.** A leg marks just the places where he could land without saving a dish, and
   then, facing either way, see one that's still ruined. The whole plan has its first leg's marks.
-- **The line** goes round walls, counters and glass, and may go through laundry.
+- **The line** goes round walls, counters and glass, and may go through laundry. A pause shows it
+  from wherever he is.
+- **Take off and Show me** are offered only for a fresh kitchen. Once the clock has moved, a retry
+  has been counted or you've taken over, the planner offers Resume and Start over.
 - **Test my plan** has the autopilot try the order, refueling where it can and saving no dish out of
   turn. A plan passes only if the autopilot wins it, under the same rules as you. Otherwise you're
   shown the leg where it gave up, though you may fly better. In a pause it tries the dishes that are
@@ -80,7 +93,8 @@ page. These parts are **only tested, for every rule below**:
 - Reading and writing the browser's storage.
 - How he flies, and how his place and lean give his gaze.
 
-[REVIEWS.md](REVIEWS.md) has the bugs that are known.
+[REVIEWS.md](REVIEWS.md) has what reviewers found. Its bugs have been mended, and the owner has left
+its other points as they are.
 
 - **Only an unfixed mistake in clear sight adds pressure.** It's proved that he starts empty. Each
   tick takes away what his ears let out, and adds the rate of each unfixed mistake that he sees, up
@@ -93,11 +107,20 @@ page. These parts are **only tested, for every rule below**:
 - **Each repair removes exactly one mistake.** It's proved that a landing on a ruined dish's mat
   removes one mistake whose mat he's on, and that no other tick or retry changes the mistakes. It's
   also proved that meeting a floor is a crash if he's too fast or too tilted, and otherwise a
-  landing where he came down, and that nothing else is either.
-- **Only starting over brings a mistake back.** It's proved that once your clock has started, only
-  opening a kitchen afresh brings one back, or lowers the time or the retries. The compiler checks
-  that only Start over, Kitchens, and the buttons on the title and on the card for a win can do
-  that. That the page never puts back an earlier copy of the game is only tested.
+  landing where he came down, and that nothing else is either. The spot that he took off from counts
+  as a floor.
+- **A floor that he's standing on catches him when he comes straight back down,** even at its very
+  end, and after a retry. It's proved that he never drops through the spot of his last landing,
+  while his middle is within half a unit of it. That a hop on both ears goes straight up and comes
+  back there is only tested, from all along every floor.
+- **Only starting over brings a mistake back.** It's proved that once your clock has started or a
+  retry has been counted, only opening a kitchen afresh brings one back, or lowers the time or the
+  retries. The compiler checks that only Start over, Kitchens, and the buttons on the title and on
+  the card for a win can do that. That the page never puts back an earlier copy of the game is only
+  tested, and so is that it presses a button only for a tap on that button.
+- **A flight that looks new is new.** It's proved that a flight which doesn't count as begun has a
+  fresh kitchen, no time, no retry and no help from the autopilot. That the planner offers Take off
+  for just those flights is only tested.
 - **An empty boiler gives no thrust.** It's proved that his ears never let out more than he has, and
   that with no pressure he stays on the ground or just coasts, whatever is pressed. It's proved too
   that coasting never speeds his climb or his drift, beyond rounding, and that in the air he gains
@@ -118,11 +141,12 @@ page. These parts are **only tested, for every rule below**:
   sent to the records is that of a flight that you won in that kitchen, from the start, with no help
   from the autopilot. That each such win is sent is only tested.
 - **Taking over changes only who is flying.** It's proved that it works just when you're watching a
-  demonstration that hasn't ended, and that it leaves him, his pressure, the dishes, his last
-  landing and the clock exactly as they were. It's proved too that from then on, steam leaves just
-  the ears that are held. The compiler checks that only the keys and the pads can take over. It's
-  only tested that the press does nothing else but open its ear, and that a demonstration that's
-  left alone takes the same time as ever.
+  demonstration that hasn't ended, and for a pad, has run half a second on its clock. It's proved
+  that it leaves him, his pressure, the dishes, his last landing and the clock exactly as they were,
+  and that from then on, steam leaves just the ears that are held. The compiler checks that only the
+  keys and the pads can take over. It's only tested that a pad's press counts as a pad's, that the
+  press does nothing else but open its ear, and that a demonstration that's left alone takes the
+  same time as ever.
 - **A record never gets worse, or better than was flown.** That's proved of adding a result, which
   also leaves the other kitchens' records alone. A flight of over a day is saved as a day. Saved
   records are checked as they're read: if they can't be read, or one has a time below zero or over a
@@ -145,12 +169,12 @@ page. These parts are **only tested, for every rule below**:
   spots, and that the marks are those of the leg that's named, is only tested.
 - **Looking at, testing or watching a plan changes no flight or record.** The compiler checks that
   nothing in the planner can move him or cost a retry, and that only Start over and Kitchens there
-  can end the flight. It's proved that a demonstration can't replace a flight whose clock has
-  started, or send a result to the records. That keeping a plan leaves the saved records alone is
-  only tested.
+  can end the flight. It's proved that a demonstration can't replace a flight that has begun, or
+  send a result to the records. That keeping a plan leaves the saved records alone is only tested.
 - **The line goes round anything solid.** It's proved that a line that's found joins its two points,
-  and touches no wall, counter or glass. Finding one isn't proved, and it fails in a pause at one
-  small place in the Grand Hotel. That the lines join the right points is only tested.
+  and touches no wall, counter or glass. That one is always found is only tested, from every third
+  unit across and up each kitchen, and once by hand from every point where he can be. That the lines
+  join the right points is only tested too.
 - **A kept plan has each dish once.** It's proved that whatever order was kept, the plan has just
   its kitchen's tickets. They're in that order if it has each of them once, and otherwise as they
   came in.
@@ -158,11 +182,12 @@ page. These parts are **only tested, for every rule below**:
   retry leaves him clear of it is only tested, and relies on no kitchen having a step of 10 units or
   less, which a test checks.
 
-The pads are tested with two fingers at once in Chromium. The layout of a flight, a demonstration, a
-crash and a plan's legs is tested on 13 screens, from 320 by 480 and 568 by 270 up, with the chef at
-the start. Neither has been tried on a real phone. An autopilot with the same two keys wins every
-kitchen within par. The tests check when sounds are asked for, but nobody has listened to them. The
-difficulty was tuned with the autopilot, and not with people.
+The pads and the buttons beside them are tested with two fingers at once in Chromium. The layout of
+the title, the planner, a flight, a demonstration and the cards is tested in over 50 windows, from
+the smallest up. In a flight, that's with the chef at the start. Neither has been tried on a real
+phone. An autopilot with the same two keys wins every kitchen within par. The tests check when
+sounds are asked for, but nobody has listened to them. The difficulty was tuned with the autopilot,
+and not with people.
 
 ## Where the brief was silent
 
@@ -199,8 +224,8 @@ flight, kitchen and geometry. levels.stet has the kitchens, and pilot.stet and r
 session.stet says who is flying the shift, and records.stet what it's worth. plan.stet has the legs,
 refueling.stet their marks, and wayfinder.stet the way round the walls. scout.stet looks for a route
 for a plan, and trial.stet judges it. game.stet, walkthrough.stet, controls.stet, saved.stet,
-saved_plans.stet and scores.stet hold the page's state. app.stet leads to the views, and has the
-claims that cover all their handlers.
+saved_plans.stet and scores.stet hold the page's state. taps.stet hears the taps that the browser
+passes over. app.stet leads to the views, and has the claims that cover all their handlers.
 
 The page uses Stet's look, its icons, and extra/sortable for the plan. It leaves out these parts:
 
