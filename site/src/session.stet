@@ -95,9 +95,10 @@ pub fn Session.hand_to_pilot(edit self, behind: Screen, route: List<Step>? = non
 // Hands the chef to the player, just as he is. Returns false if this press doesn't take over.
 pub fn Session.take_over(edit self, control: Control) -> Bool {
   spec has_had_half_a_second = 2 * old @shift.ticks >= flight.ticks_per_second
-  claim result == (old @screen == :watching
-    and old @shift.is_running()
-    and (control == :key or has_had_half_a_second))
+  claim result
+    == (old @screen == :watching
+      and old @shift.is_running()
+      and (control == :key or has_had_half_a_second))
   claim if result { @screen == :flying } else { identical(self, old self) }
   claim identical(@shift, old @shift) and @level == old @level
 
