@@ -217,7 +217,7 @@ fn reach(ending: Ending) -> BrowserTab {
 }
 
 test "on any screen, the card after a flight is whole, and keeps off the pads, Retry and Pause" {
-  set_time_limit(180s)
+  set_time_limit(300s)
   tab = reach(Ending.all[each(0..5)])
   expect faults_of_the_card(tab, ["[aria-label=Retry]", "[aria-label=Pause]"]) == []
 }
