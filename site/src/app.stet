@@ -13,6 +13,7 @@ import ./scores
 import ./session { Session }
 import ./sound { Speaker, WebAudio }
 import ./stage { Stage }
+import ./taps
 import ./title { Title }
 import ./trial
 
@@ -63,6 +64,9 @@ claim never uses Session.return_to_repair except [Outcome]
 
 // No timer or other button takes the chef from the autopilot.
 claim never uses Session.take_over except [hear_key, Pads]
+
+// A click can do whatever its button can, so only a finger's tap is made into one.
+claim never uses Window.click_match except [taps.click_for_crowded_taps]
 
 fn hear_key(event: KeyEvent) {
   if event.ctrl or event.meta or event.alt { return }

@@ -6,30 +6,28 @@ import browser
 // Whether two fingers have been down together, since the screen was last clear of them.
 var is_crowded = false
 
+// A pad needs no click.
+const buttons = "button:not(.pad)"
+
 // Makes a click of each tap that the browser passes over, for as long as the calling task lasts.
 pub fn click_for_crowded_taps() {
   document.on_touchstart(event => @is_crowded = event.touches.size > 1)
   document.on_touchend(event => {
     if not @is_crowded { return }
     for touch in event.changed_touches {
-      button = tapped_button(touch) else continue
+      index = tapped_button(touch) else continue
 
       // If some browser would send a click of its own, the button still acts only once.
       event.prevent_default()
-      click(button)
+      Window.click_match(buttons, index)
     }
   })
 }
 
-// The button that this finger came down on, unless it has slid off. A pad needs no click.
-fn tapped_button(touch: Touch) -> HTMLElement? {
-  button = try touch.target.as<Element>()?.closest("button:not(.pad)")
+// Which of the buttons this finger came down on, unless it has slid off.
+fn tapped_button(touch: Touch) -> Int? {
+  came_down_on = touch.target.as<Element>()
   lifted_from = document.element_from_point(touch.client_x, touch.client_y)
-  if button.contains(lifted_from) { button.as<HTMLElement>() } else { none }
-}
-
-action click(button: HTMLElement) {
-  queue if running
-
-  await button.click()
+  document.query_selector_all(buttons)
+    .find_where(it => it.contains(came_down_on) and it.contains(lifted_from))
 }
