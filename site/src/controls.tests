@@ -58,6 +58,33 @@ test "a tap while he isn't flying isn't kept for later" {
   expect facing(tab) == "right" and psi_shown(tab) == 36
 }
 
+test "a key that's pressed with Alt or Ctrl is left to the browser" {
+  tab = start_flying()
+  wait(2s)
+  for key in ["alt+r", "alt+p", "alt+d", "ctrl+d"] { tab.press(key) }
+  wait(1s)
+  expect tab.texts(css(".time")) == ["0:03.0"] and facing(tab) == "right" and psi_shown(tab) == 54
+  expect tab.attribute(css(".commands"), "data-retries") == "0"
+}
+
+test "P takes off and resumes, and Esc only pauses" {
+  tab = start_planning()
+  tab.press("escape")
+  expect tab.is_visible("Take off")
+  tab.press("p")
+  wait(1s)
+  for _ in 0..2 {
+    tab.press("escape")
+    wait(1s)
+    expect tab.is_visible("Resume")
+  }
+
+  tab.press("p")
+  expect tab.texts(css(".time")) == ["0:01.0"]
+  wait(1s)
+  expect tab.texts(css(".time")) == ["0:02.0"]
+}
+
 test "R and P are known on a Russian keyboard" {
   expect name_of_key(KeyEvent { key: "к", code: "KeyR" }) == "r"
   expect name_of_key(KeyEvent { key: "з", code: "KeyP" }) == "p"

@@ -1,12 +1,12 @@
 // Flights that end on the near edge of the Bistro's dining room, whose floor begins at 380.
 import test_tabs { BrowserTab, css, wait }
-import ./helpers { Pose, Silence, chef_pose, fly, psi_shown, start_flying, to_the_cake }
+import ./helpers {
+  Pose, Silence, chef_pose, fly, psi_shown, start_flying, to_the_cake, to_the_sauce,
+}
 import ./pilot { Step }
 import ./sound { Speaker }
 
 with test_tabs, Speaker = Silence {}
-
-const to_the_sauce: List<Step> = to_the_cake + [:pass(450, 470), :land(150, 360)]
 
 // Flies these steps, and makes sure that they end on that floor at this spot and pressure.
 fn arrive(steps: List<Step>, x: F64, psi: Int) -> BrowserTab {

@@ -122,8 +122,8 @@ fn set_key(tab: BrowserTab, key: Str, was_down: Bool, is_down: Bool) {
 
 pub const to_the_cake: List<Step> = [:glare(:right), :pass(330, 190), :land(540, 70)]
 
-pub const to_the_guests_angry: List<Step> =
-  to_the_cake + [:pass(450, 470), :land(150, 360), :pass(270, 790), :land(500, 680)]
+pub const to_the_sauce: List<Step> = to_the_cake + [:pass(450, 470), :land(150, 360)]
+pub const to_the_guests_angry: List<Step> = to_the_sauce + [:pass(270, 790), :land(500, 680)]
 
 pub fn psi_shown(tab: BrowserTab) -> Int {
   tab.texts(css(".reading")).join("").to_int() else panic("the gauge has no number")

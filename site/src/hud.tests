@@ -46,6 +46,17 @@ test "the advice follows what he's doing, and the clock and the count keep up" {
   expect tab.texts(css("dd")) == ["0 of 2", "0:07.0"]
 }
 
+test "with every dish saved, he's advised to let off steam until he's calm" {
+  set_time_limit(120s)
+  goal = "Now land in the dining room at 25 psi or less."
+  tab = start_flying()
+  fly(tab, helpers.to_the_sauce)
+  expect psi_shown(tab) == 100
+  expect tab.texts(css(".advice")) == ["{goal} One ear lets off steam, but keep some for the trip."]
+  hold(tab, ["left"], 9500ms)
+  expect psi_shown(tab) == 24 and tab.texts(css(".advice")) == [goal]
+}
+
 test "the clock and the boiler keep the same time on a slow screen and a fast one" {
   set_time_limit(120s)
   tab = helpers.start_planning()
@@ -53,4 +64,12 @@ test "the clock and the boiler keep the same time on a slow screen and a fast on
   tab.click("Take off")
   wait(4s)
   expect tab.texts(css(".time")) == ["0:04.0"] and psi_shown(tab) == 72
+}
+
+test "at five frames a second, the clock and the boiler both run at half speed" {
+  tab = helpers.start_planning()
+  tab.set_frame_rate(5)
+  tab.click("Take off")
+  wait(4s)
+  expect tab.texts(css(".time")) == ["0:02.0"] and psi_shown(tab) == 36
 }

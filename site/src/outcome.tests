@@ -1,5 +1,6 @@
 import test_tabs { BrowserTab, css, wait }
 import ./helpers { Silence, chef_pose, fly, hold, psi_shown, start_flying, to_the_cake }
+import ./routes
 import ./sound { Speaker }
 
 with test_tabs, Speaker = Silence {}
@@ -110,4 +111,18 @@ test "the dining room turns him away while a dish is ruined" {
   tab = start_flying()
   fly(tab, to_the_cake + [:pass(450, 470), :pass(270, 600), :pass(270, 790), :land(500, 680)])
   expect title(tab) == "" and tab.is_visible("The guests are still waiting for 1 dish.")
+}
+
+test "a retry after a win goes back to the sauce with the clock running, and keeps the record" {
+  set_time_limit(120s)
+  tab = start_flying()
+  fly(tab, routes.route(:bistro))
+  (record, time) = (tab.stored(:local, "chef-records"), tab.texts(css(".time")))
+  expect tab.count(css(".awards .won")) == 3 and record is not none
+  tab.press("r")
+  expect title(tab) == "" and tab.texts(css(".saved")) == ["2 of 2"]
+  expect chef_pose(tab) == helpers.Pose { x: 151.0, y: 396.0, lean: 0.0 }
+  expect tab.texts(css(".time")) == time
+  wait(1s)
+  expect tab.texts(css(".time")) > time and tab.stored(:local, "chef-records") == record
 }

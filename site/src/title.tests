@@ -111,3 +111,31 @@ test "records that can't be read count as none" {
   tab.reload()
   expect stars(tab) == no_stars
 }
+
+test "records that can't be read are set aside at the next win" {
+  set_time_limit(120s)
+  tab = open_tab("/")
+  tab.store(:local, "chef-records", "oops")
+  tab.reload()
+  expect stars(tab) == no_stars
+  for name in ["Play", "Take off"] { tab.click(name) }
+  fly(tab, routes.route(:bistro))
+  expect tab.stored(:local, "chef-records.unread") == "oops"
+  tab.reload()
+  expect stars(tab) == ["★★★", "☆☆☆", "☆☆☆", "☆☆☆", "☆☆☆"]
+}
+
+test "the last kitchen's card leads to the title, and Play to the first that isn't won" {
+  set_time_limit(120s)
+  tab = open_tab("/")
+  tab.set_frame_rate(20)
+  helpers.enter(tab, :hotel)
+  tab.click("Take off")
+  fly(tab, routes.route(:hotel), level: :hotel)
+  time = tab.texts(css(".time")).join("")
+  expect tab.texts(css(".outcome button")) == ["Hang up the hat", "Fly it again"]
+  tab.click("Hang up the hat")
+  expect stars(tab) == ["☆☆☆", "☆☆☆", "☆☆☆", "☆☆☆", "★★★"] and tab.texts(css(".detail"))[4] == time
+  tab.click("Play")
+  expect tab.texts(css(".planner h2")) == ["The Bistro"]
+}
