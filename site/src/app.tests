@@ -1,5 +1,8 @@
 import test_tabs { css, wait }
-import ./helpers { Silence, Pose, chef_pose, fly, hold, start_flying, to_the_cake }
+import ./helpers {
+  Silence, chef_facing, chef_pose, fly, hold, open_ears, open_ears_after_a_frame, psi_shown,
+  start_flying, starting_pose, to_the_cake,
+}
 import ./routes
 import ./sound { Speaker }
 
@@ -7,13 +10,13 @@ with test_tabs, Speaker = Silence {}
 
 test "both ears lift him straight up, with a jet from each" {
   tab = start_flying()
-  expect chef_pose(tab) == Pose { x: 140.0, y: 36.0, lean: 0.0 }
+  expect chef_pose(tab) == starting_pose
   wait(2s)
   tab.key_down("left")
   tab.key_down("right")
   wait(800ms)
-  expect tab.count(css(".chef .jet")) == 2 and tab.count(css(".puffs circle")) > 10
-  expect tab.attribute(css(".steam-left"), "width")?.to_float() == F64(helpers.psi_shown(tab)) / 2.0
+  expect open_ears(tab) == [:left, :right] and tab.count(css(".puffs circle")) > 10
+  expect tab.attribute(css(".steam-left"), "width")?.to_float() == F64(psi_shown(tab)) / 2.0
   expect chef_pose(tab).y > 120.0 and chef_pose(tab).x == 140.0
 }
 
@@ -23,7 +26,7 @@ test "the left ear blows on the left, and tips him to the right" {
   hold(tab, ["a", "d"], 600ms)
   tab.key_down("a")
   wait(300ms)
-  expect tab.attribute(css(".chef .jet"), "data-side") == "-1"
+  expect open_ears(tab) == [:left]
   expect chef_pose(tab).lean > 10.0
 }
 
@@ -31,8 +34,8 @@ test "on the ground, one ear only turns him round" {
   tab = start_flying()
   wait(2s)
   hold(tab, ["right"], 500ms)
-  expect tab.attribute(css(".chef"), "data-facing") == "left"
-  expect chef_pose(tab) == Pose { x: 140.0, y: 36.0, lean: 0.0 }
+  expect chef_facing(tab) == "left"
+  expect chef_pose(tab) == starting_pose
 }
 
 test "an ear stays open until both of its keys are let go" {
@@ -40,11 +43,9 @@ test "an ear stays open until both of its keys are let go" {
   wait(1s)
   tab.key_down("left")
   hold(tab, ["a"], 100ms)
-  wait(100ms)
-  expect tab.count(css(".chef .jet")) == 1
+  expect open_ears_after_a_frame(tab) == [:left]
   tab.key_up("left")
-  wait(100ms)
-  expect tab.count(css(".chef .jet")) == 0
+  expect open_ears_after_a_frame(tab) == []
 }
 
 test "landing on the cake's mat saves the cake, and leaves the sauce burning" {

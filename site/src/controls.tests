@@ -1,17 +1,18 @@
 import test_tabs { BrowserTab, css, wait }
-import ./helpers { Silence, hold, psi_shown, start_flying, start_planning }
+import ./helpers {
+  Silence, chef_facing, hold, open_ears, psi_shown, retry_count, start_flying, start_planning,
+  time_shown,
+}
 import ./sound { Speaker }
 
 with test_tabs, Speaker = Silence {}
-
-fn facing(tab: BrowserTab) -> Text? { tab.attribute(css(".chef"), "data-facing") }
 
 test "a tap that's over before the next frame still turns him round" {
   tab = start_flying()
   wait(1s)
   if each(true, false) { tab.press("right") } else { tab.click("Right ear") }
   wait(100ms)
-  expect facing(tab) == "left"
+  expect chef_facing(tab) == "left"
 }
 
 type Control = arrow | letter | pad
@@ -41,7 +42,7 @@ test "every press opens its own ear and then shuts it, however it falls between 
     for (side, turns_to) in [(Side.right, "left"), (Side.left, "right")] {
       press(tab, control, side, length)
       wait(213ms)
-      expect facing(tab) == turns_to and tab.count(css(".chef .jet")) == 0
+      expect chef_facing(tab) == turns_to and open_ears(tab) == []
     }
   }
 }
@@ -55,7 +56,7 @@ test "a tap while he isn't flying isn't kept for later" {
   tab.press("right")
   tab.press("p")
   wait(1s)
-  expect facing(tab) == "right" and psi_shown(tab) == 36
+  expect chef_facing(tab) == "right" and psi_shown(tab) == 36
 }
 
 test "a key that's pressed with Alt or Ctrl is left to the browser" {
@@ -63,8 +64,8 @@ test "a key that's pressed with Alt or Ctrl is left to the browser" {
   wait(2s)
   for key in ["alt+r", "alt+p", "alt+d", "ctrl+d"] { tab.press(key) }
   wait(1s)
-  expect tab.texts(css(".time")) == ["0:03.0"] and facing(tab) == "right" and psi_shown(tab) == 54
-  expect tab.attribute(css(".commands"), "data-retries") == "0"
+  expect time_shown(tab) == "0:03.0" and chef_facing(tab) == "right" and psi_shown(tab) == 54
+  expect retry_count(tab) == 0
 }
 
 test "P takes off and resumes, and Esc only pauses" {
@@ -80,9 +81,9 @@ test "P takes off and resumes, and Esc only pauses" {
   }
 
   tab.press("p")
-  expect tab.texts(css(".time")) == ["0:01.0"]
+  expect time_shown(tab) == "0:01.0"
   wait(1s)
-  expect tab.texts(css(".time")) == ["0:02.0"]
+  expect time_shown(tab) == "0:02.0"
 }
 
 test "R and P are known on a Russian keyboard" {

@@ -1,7 +1,8 @@
 // Flights that end on the near edge of the Bistro's dining room, whose floor begins at 380.
 import test_tabs { BrowserTab, css, wait }
 import ./helpers {
-  Pose, Silence, chef_pose, fly, psi_shown, start_flying, to_the_cake, to_the_sauce,
+  Pose, Silence, advice_shown, card_title, chef_pose, fly, kitchen_stars, psi_shown, start_flying,
+  time_shown, to_the_cake, to_the_sauce,
 }
 import ./pilot { Step }
 import ./sound { Speaker }
@@ -19,24 +20,24 @@ fn arrive(steps: List<Step>, x: F64, psi: Int) -> BrowserTab {
 test "a calm landing on the edge serves dinner, stops the clock and is remembered" {
   set_time_limit(120s)
   tab = arrive(to_the_sauce + [:cool_to(60), :pass(270, 790), :land(390, 680)], 379.0, 12)
-  expect tab.texts(css(".outcome h2")) == ["Dinner is served!"]
-  time = tab.texts(css(".time"))
+  expect card_title(tab) == "Dinner is served!"
+  time = time_shown(tab)
   wait(1s)
-  expect tab.texts(css(".time")) == time
+  expect time_shown(tab) == time
   tab.reload()
-  expect tab.texts(css(".kitchens .stars"))[0] == "★★★"
+  expect kitchen_stars(tab)[0] == "★★★"
 }
 
 test "reaching the edge with an empty boiler serves dinner" {
   set_time_limit(120s)
   tab = arrive(to_the_sauce + [:cool_to(45), :pass(270, 790), :land(365, 680)], 357.0, 0)
-  expect tab.texts(css(".outcome h2")) == ["Dinner is served!"]
+  expect card_title(tab) == "Dinner is served!"
 }
 
 test "an angry landing on the edge boils him over, and a retry goes back to the sauce" {
   set_time_limit(120s)
   tab = arrive(to_the_sauce + [:pass(270, 790), :land(390, 680)], 376.0, 54)
-  expect tab.texts(css(".outcome h2")) == ["The chef boils over!"]
+  expect card_title(tab) == "The chef boils over!"
   tab.click("Retry last landing")
   expect chef_pose(tab) == Pose { x: 151.0, y: 396.0, lean: 0.0 } and psi_shown(tab) == 100
 }
@@ -45,8 +46,8 @@ test "on the edge with a dish still ruined, he's told that the guests are waitin
   set_time_limit(120s)
   past_the_sauce: List<Step> = [:pass(450, 470), :pass(270, 600), :pass(270, 790), :land(395, 680)]
   tab = arrive(to_the_cake + past_the_sauce, 372.0, 68)
-  expect tab.texts(css(".advice")) == ["The guests are still waiting for 1 dish."]
-  time = tab.texts(css(".time"))
+  expect advice_shown(tab) == "The guests are still waiting for 1 dish."
+  time = time_shown(tab)
   wait(1s)
-  expect tab.count(css(".outcome")) == 0 and tab.texts(css(".time")) != time
+  expect tab.count(css(".outcome")) == 0 and time_shown(tab) != time
 }

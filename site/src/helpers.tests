@@ -1,6 +1,7 @@
-// Steps and questions that the page tests share.
+// What the page tests share: the steps that a player takes, and then questions about the page.
 import test_tabs { BrowserTab, css, open_tab, wait }
 import ./boiler { Ears }
+import ./controls { Side }
 import ./kitchen { Dish }
 import ./levels { Level }
 import ./pilot { Pilot, Step }
@@ -47,15 +48,9 @@ pub fn enter(tab: BrowserTab, level: Level) {
   tab.click(css(".kitchens li:nth-child({Int(level) + 1}) button"))
 }
 
-pub fn tickets(tab: BrowserTab) -> List<Dish> {
-  tab.texts(css(".ticket .name")).map(name => {
-    Dish.all.first_where(it => name == it.ruined_name or name == it.saved_name) else panic("{name}")
-  })
-}
-
 // Moves a ticket by the keyboard.
 pub fn move_to_top(tab: BrowserTab, dish: Dish) {
-  place = tickets(tab).find(dish) else panic("there's no such ticket")
+  place = ticket_dishes(tab).find(dish) else panic("there's no such ticket")
   tab.focus("Move {dish.ruined_name}")
   tab.press("space")
   for _ in 0..place { tab.press("up") }
@@ -73,16 +68,6 @@ pub fn hold(tab: BrowserTab, keys: [Str], time: Duration) {
   for key in keys { tab.key_down(key) }
   wait(time)
   for key in keys { tab.key_up(key) }
-}
-
-// Where the chef's middle is drawn, and his lean in degrees.
-pub data Pose { x: F64, y: F64, lean: F64 }
-
-pub fn chef_pose(tab: BrowserTab) -> Pose {
-  transform = tab.attribute(css(".chef"), "transform") else panic("the chef has no transform")
-  words = transform.replace("translate(", "").replace("rotate(", "").replace(")", "")
-  [x, y, lean] = words.split(' ').list().filter_map(it => it.to_float()) else panic("{transform}")
-  Pose { x, y: -y, lean }
 }
 
 // Plays these steps from the start of a kitchen, on the page's own keys. The autopilot watches a
@@ -125,18 +110,83 @@ pub const to_the_cake: List<Step> = [:glare(:right), :pass(330, 190), :land(540,
 pub const to_the_sauce: List<Step> = to_the_cake + [:pass(450, 470), :land(150, 360)]
 pub const to_the_guests_angry: List<Step> = to_the_sauce + [:pass(270, 790), :land(500, 680)]
 
-pub fn psi_shown(tab: BrowserTab) -> Int {
-  tab.texts(css(".reading")).join("").to_int() else panic("the gauge has no number")
-}
-
-pub fn leg_name(tab: BrowserTab) -> Text { tab.texts(css(".leg-name")).join("") }
-
 // From the start of the Bistro's demonstration, this takes over as the cake is saved, hops, and
 // lets off all his steam. The card that comes of that has the most words and buttons of any.
 pub fn strand(tab: BrowserTab) {
-  expect test_tabs.becomes_true(10s, () => tab.texts(css(".saved")) == ["1 of 2"])
+  expect test_tabs.becomes_true(10s, () => saved_shown(tab) == "1 of 2")
   hold(tab, ["left", "right"], 200ms)
   wait(1s)
   hold(tab, ["left"], 13s)
   expect tab.is_visible("Out of steam") and tab.is_visible("Back to last repair")
+}
+
+// Empty if there's no such element.
+fn text_of(tab: BrowserTab, selector: Str) -> Text { tab.texts(css(selector)).join("") }
+
+// Where the chef's middle is drawn, and his lean in degrees.
+pub data Pose { x: F64, y: F64, lean: F64 }
+
+pub const starting_pose = Pose { x: 140.0, y: 36.0, lean: 0.0 }  // In the Bistro.
+
+pub fn chef_pose(tab: BrowserTab) -> Pose {
+  transform = tab.attribute(css(".chef"), "transform") else panic("the chef has no transform")
+  words = transform.replace("translate(", "").replace("rotate(", "").replace(")", "")
+  [x, y, lean] = words.split(' ').list().filter_map(it => it.to_float()) else panic("{transform}")
+  Pose { x, y: -y, lean }
+}
+
+pub fn chef_facing(tab: BrowserTab) -> Text? { tab.attribute(css(".chef"), "data-facing") }
+
+// The ears that a jet of steam is drawn from.
+pub fn open_ears(tab: BrowserTab) -> List<Side> {
+  jets = [(Side.left, "-1"), (Side.right, "1")].flat_map(((ear, side)) => {
+    List.filled(tab.count(css(".chef .jet[data-side='{side}']")), ear)
+  })
+
+  expect jets.size == tab.count(css(".chef .jet"))
+  jets
+}
+
+// A press or a release only shows once a frame has passed, which in these tests can take 100 ms.
+pub fn open_ears_after_a_frame(tab: BrowserTab) -> List<Side> {
+  wait(100ms)
+  open_ears(tab)
+}
+
+pub fn psi_shown(tab: BrowserTab) -> Int {
+  tab.texts(css(".reading")).join("").to_int() else panic("the gauge has no number")
+}
+
+pub fn time_shown(tab: BrowserTab) -> Text { text_of(tab, ".time") }
+pub fn saved_shown(tab: BrowserTab) -> Text { text_of(tab, ".saved") }
+pub fn saved_and_time(tab: BrowserTab) -> List<Text> { tab.texts(css("dd")) }
+
+// What the page shows of a flight.
+pub fn flight_readings(tab: BrowserTab) -> (Pose, Int, List<Text>) {
+  (chef_pose(tab), psi_shown(tab), saved_and_time(tab))
+}
+
+pub fn retry_count(tab: BrowserTab) -> Int? {
+  tab.attribute(css(".commands"), "data-retries")?.to_int()
+}
+
+pub fn advice_shown(tab: BrowserTab) -> Text { text_of(tab, ".advice") }
+pub fn card_title(tab: BrowserTab) -> Text { text_of(tab, ".outcome h2") }
+pub fn leg_name(tab: BrowserTab) -> Text { text_of(tab, ".leg-name") }
+pub fn verdict_shown(tab: BrowserTab) -> Text { text_of(tab, ".verdict") }
+
+// The stars beside each kitchen on the title.
+pub fn kitchen_stars(tab: BrowserTab) -> List<Text> { tab.texts(css(".kitchens .stars")) }
+
+pub fn ticket_names(tab: BrowserTab) -> List<Text> { tab.texts(css(".ticket .name")) }
+
+pub fn ticket_dishes(tab: BrowserTab) -> List<Dish> {
+  ticket_names(tab).map(name => {
+    Dish.all.first_where(it => name == it.ruined_name or name == it.saved_name) else panic("{name}")
+  })
+}
+
+// The dishes that have such a thing drawn for them, such as ".refueling" for a dish's light.
+pub fn dishes_with(tab: BrowserTab, selector: Str) -> List<Dish> {
+  Dish.all.filter(it => tab.count(css("{selector}[data-dish={it.name}]")) == 1)
 }

@@ -1,5 +1,8 @@
 import test_tabs { css, wait }
-import ./helpers { Silence, fly, hold, psi_shown, start_flying, to_the_cake }
+import ./helpers {
+  Silence, advice_shown, fly, hold, psi_shown, saved_and_time, start_flying, start_planning,
+  time_shown, to_the_cake, to_the_sauce,
+}
 import ./sound { Speaker }
 
 with test_tabs, Speaker = Silence {}
@@ -37,39 +40,39 @@ test "a dish that's saved gives no more steam" {
 
 test "the advice follows what he's doing, and the clock and the count keep up" {
   tab = start_flying()
-  expect tab.texts(css(".advice")) == ["Fallen cake! Let him glare, and the pressure builds."]
+  expect advice_shown(tab) == "Fallen cake! Let him glare, and the pressure builds."
   hold(tab, ["right"], 100ms)
   expect tab.is_visible("There's a mistake behind him. Tap an ear to turn him round.")
   hold(tab, ["left"], 100ms)
   wait(6750ms)
   expect tab.is_visible("Full boiler! Hold both ears open to lift off.")
-  expect tab.texts(css("dd")) == ["0 of 2", "0:07.0"]
+  expect saved_and_time(tab) == ["0 of 2", "0:07.0"]
 }
 
 test "with every dish saved, he's advised to let off steam until he's calm" {
   set_time_limit(120s)
   goal = "Now land in the dining room at 25 psi or less."
   tab = start_flying()
-  fly(tab, helpers.to_the_sauce)
+  fly(tab, to_the_sauce)
   expect psi_shown(tab) == 100
-  expect tab.texts(css(".advice")) == ["{goal} One ear lets off steam, but keep some for the trip."]
+  expect advice_shown(tab) == "{goal} One ear lets off steam, but keep some for the trip."
   hold(tab, ["left"], 9500ms)
-  expect psi_shown(tab) == 24 and tab.texts(css(".advice")) == [goal]
+  expect psi_shown(tab) == 24 and advice_shown(tab) == goal
 }
 
 test "the clock and the boiler keep the same time on a slow screen and a fast one" {
   set_time_limit(120s)
-  tab = helpers.start_planning()
+  tab = start_planning()
   tab.set_frame_rate(each(10, 30, 60, 144))
   tab.click("Take off")
   wait(4s)
-  expect tab.texts(css(".time")) == ["0:04.0"] and psi_shown(tab) == 72
+  expect time_shown(tab) == "0:04.0" and psi_shown(tab) == 72
 }
 
 test "at five frames a second, the clock and the boiler both run at half speed" {
-  tab = helpers.start_planning()
+  tab = start_planning()
   tab.set_frame_rate(5)
   tab.click("Take off")
   wait(4s)
-  expect tab.texts(css(".time")) == ["0:02.0"] and psi_shown(tab) == 36
+  expect time_shown(tab) == "0:02.0" and psi_shown(tab) == 36
 }

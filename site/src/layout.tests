@@ -1,6 +1,9 @@
 // What covers what, on screens of every shape.
 import test_tabs { BrowserTab, css, wait }
-import ./helpers { Silence, hold, open_at, start_at }
+import ./helpers {
+  Silence, card_title, enter, fly, hold, leg_name, open_at, retry_count, saved_and_time,
+  saved_shown, start_at, strand, to_the_guests_angry,
+}
 import ./levels { Level }
 import ./sound { Speaker }
 
@@ -28,21 +31,21 @@ test "on a phone that's held sideways, the clock and the chef can be seen" {
 
 fn expect_pause_to_work_beside_the_card(tab: BrowserTab) {
   expect not tab.bounding_box("Pause").overlaps(tab.bounding_box(css(".outcome")))
-  before = (tab.texts(css(".outcome h2")), tab.texts(css("dd")))
+  before = (card_title(tab), saved_and_time(tab))
   tab.tap("Pause")
   wait(1s)
   tab.tap("Resume")
-  expect (tab.texts(css(".outcome h2")), tab.texts(css("dd"))) == before
-  expect tab.attribute(css(".commands"), "data-retries") == "0"
+  expect (card_title(tab), saved_and_time(tab)) == before
+  expect retry_count(tab) == 0
 }
 
 test "on a phone that's held sideways, Pause stops the clock when he's out of steam" {
   set_time_limit(120s)
   tab = open_at(667, 330)
   for name in ["Play", "Show me"] { tab.click(name) }
-  helpers.strand(tab)
+  strand(tab)
   expect_pause_to_work_beside_the_card(tab)
-  expect tab.texts(css(".saved")) == ["1 of 2"]
+  expect saved_shown(tab) == "1 of 2"
 }
 
 test "Pause works after a crash, and Resume brings the card back" {
@@ -199,10 +202,10 @@ fn reach(ending: Ending) -> BrowserTab {
       wait(2s)
       expect tab.is_visible("Upside-down cake")
     }
-    :out_of_steam => helpers.strand(tab)
+    :out_of_steam => strand(tab)
     :boiled_over => {
       tab.set_frame_rate(20)
-      helpers.fly(tab, helpers.to_the_guests_angry)
+      fly(tab, to_the_guests_angry)
       expect tab.is_visible("The chef boils over!")
     }
     :served => {
@@ -239,7 +242,7 @@ test "on any screen, a demonstration's advice, Stop and last card are whole, and
 
 fn plan_at(width: Int, height: Int, level: Level) -> BrowserTab {
   tab = open_at(width, height)
-  helpers.enter(tab, level)
+  enter(tab, level)
   wait(2s)
   tab
 }
@@ -252,7 +255,7 @@ test "on a phone, a finger steps through the hotel's eight legs, and nothing has
   for leg in 1..=8 {
     expect is_in_the_panel(tab, ".stepper")
     tab.tap("Next leg")
-    expect helpers.leg_name(tab).starts_with("Leg {leg} of 8")
+    expect leg_name(tab).starts_with("Leg {leg} of 8")
     expect tab.count(css(".station.ruined")) == 8 - leg and tab.bounding_box("Next leg") == button
   }
 
@@ -263,7 +266,7 @@ test "on a phone, a finger steps through the hotel's eight legs, and nothing has
   expect not tab.bounding_box(css(".stepper")).overlaps(tab.bounding_box(css(".verdict")))
   tab.tap("Move Burning sauce")
   tab.tap("Move Sunken soufflé")
-  expect helpers.leg_name(tab) == "Leg 7 of 8: to the sunken soufflé"
+  expect leg_name(tab) == "Leg 7 of 8: to the sunken soufflé"
   expect is_in_the_panel(tab, ".stepper")
 }
 

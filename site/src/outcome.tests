@@ -1,11 +1,12 @@
 import test_tabs { BrowserTab, css, wait }
-import ./helpers { Silence, chef_pose, fly, hold, psi_shown, start_flying, to_the_cake }
+import ./helpers {
+  Pose, Silence, card_title, chef_pose, fly, hold, psi_shown, saved_shown, start_flying,
+  starting_pose, time_shown, to_the_cake, to_the_guests_angry,
+}
 import ./routes
 import ./sound { Speaker }
 
 with test_tabs, Speaker = Silence {}
-
-fn title(tab: BrowserTab) -> Text { tab.texts(css(".outcome h2")).join("") }
 
 // From the cake's mat, this hits the dining room's floor from below and falls all the way back.
 fn crash(tab: BrowserTab) {
@@ -21,12 +22,14 @@ test "after a crash, a retry puts him back on his last landing with the cake sti
   fly(tab, to_the_cake)
   (pose, psi) = (chef_pose(tab), psi_shown(tab))
   crash(tab)
-  expect title(tab) == "Flat as a crêpe" and not tab.is_visible("Back to last repair")
+  expect card_title(tab) == "Flat as a crêpe" and not tab.is_visible("Back to last repair")
   expect tab.count(css(".beam")) == 0
   tab.press("enter")
-  expect title(tab) == "" and tab.count(css(".crash-warning")) == 0 and tab.count(css(".beam")) == 1
+  expect card_title(tab) == ""
+    and tab.count(css(".crash-warning")) == 0
+    and tab.count(css(".beam")) == 1
   expect chef_pose(tab) == pose and psi_shown(tab) == psi
-  expect tab.texts(css(".saved")) == ["1 of 2"]
+  expect saved_shown(tab) == "1 of 2"
 }
 
 test "a crash on his head before any landing can be retried from the start" {
@@ -36,10 +39,10 @@ test "a crash on his head before any landing can be retried from the start" {
   hold(tab, ["right"], 300ms)
   wait(2s)
   tab.key_up("left")
-  expect title(tab) == "Upside-down cake"
+  expect card_title(tab) == "Upside-down cake"
   tab.press("r")
-  expect title(tab) == "" and psi_shown(tab) == 0
-  expect chef_pose(tab) == helpers.Pose { x: 140.0, y: 36.0, lean: 0.0 }
+  expect card_title(tab) == "" and psi_shown(tab) == 0
+  expect chef_pose(tab) == starting_pose
 }
 
 test "R retries in mid-air, and again and again" {
@@ -62,7 +65,7 @@ test "no pause, setting or retry brings the cake back, whichever of them came be
   pause_and_retry(tab)
   fly(tab, to_the_cake)
   pause_and_retry(tab)
-  expect tab.texts(css(".saved")) == ["1 of 2"] and chef_pose(tab).y == 106.0
+  expect saved_shown(tab) == "1 of 2" and chef_pose(tab).y == 106.0
 }
 
 // Each way to pause, resume and retry, with the settings switched there and back.
@@ -91,38 +94,38 @@ test "a chef who is stranded by a gentle landing can go back to his last repair"
   set_time_limit(120s)
   tab = start_flying()
   fly(tab, to_the_cake + [:pass(330, 190), :land(200, 0), :cool_to(0)])
-  expect title(tab) == "Out of steam"
+  expect card_title(tab) == "Out of steam"
   tab.click("Back to last repair")
-  expect title(tab) == "" and chef_pose(tab).y == 106.0 and psi_shown(tab) > 90
+  expect card_title(tab) == "" and chef_pose(tab).y == 106.0 and psi_shown(tab) > 90
 }
 
 test "arriving angry shocks the guests, and that landing can be retried too" {
   set_time_limit(120s)
   tab = start_flying()
-  fly(tab, helpers.to_the_guests_angry)
-  expect title(tab) == "The chef boils over!" and tab.count(css(".dining-room.shocked")) == 1
+  fly(tab, to_the_guests_angry)
+  expect card_title(tab) == "The chef boils over!" and tab.count(css(".dining-room.shocked")) == 1
   expect psi_shown(tab) > 25 and tab.has_text(css(".outcome"), "at {psi_shown(tab)} psi")
   tab.click("Retry last landing")
-  expect chef_pose(tab).y == 396.0 and tab.texts(css(".saved")) == ["2 of 2"]
+  expect chef_pose(tab).y == 396.0 and saved_shown(tab) == "2 of 2"
 }
 
 test "the dining room turns him away while a dish is ruined" {
   set_time_limit(120s)
   tab = start_flying()
   fly(tab, to_the_cake + [:pass(450, 470), :pass(270, 600), :pass(270, 790), :land(500, 680)])
-  expect title(tab) == "" and tab.is_visible("The guests are still waiting for 1 dish.")
+  expect card_title(tab) == "" and tab.is_visible("The guests are still waiting for 1 dish.")
 }
 
 test "a retry after a win goes back to the sauce with the clock running, and keeps the record" {
   set_time_limit(120s)
   tab = start_flying()
   fly(tab, routes.route(:bistro))
-  (record, time) = (tab.stored(:local, "chef-records"), tab.texts(css(".time")))
+  (record, time) = (tab.stored(:local, "chef-records"), time_shown(tab))
   expect tab.count(css(".awards .won")) == 3 and record is not none
   tab.press("r")
-  expect title(tab) == "" and tab.texts(css(".saved")) == ["2 of 2"]
-  expect chef_pose(tab) == helpers.Pose { x: 151.0, y: 396.0, lean: 0.0 }
-  expect tab.texts(css(".time")) == time
+  expect card_title(tab) == "" and saved_shown(tab) == "2 of 2"
+  expect chef_pose(tab) == Pose { x: 151.0, y: 396.0, lean: 0.0 }
+  expect time_shown(tab) == time
   wait(1s)
-  expect tab.texts(css(".time")) > time and tab.stored(:local, "chef-records") == record
+  expect time_shown(tab) > time and tab.stored(:local, "chef-records") == record
 }

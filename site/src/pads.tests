@@ -1,13 +1,11 @@
 import test_tabs { BrowserTab, css, wait }
-import ./helpers { Silence, chef_pose, start_flying, start_planning }
+import ./controls { Side }
+import ./helpers {
+  Silence, card_title, chef_pose, open_ears_after_a_frame, start_flying, start_planning,
+}
 import ./sound { Speaker }
 
 with test_tabs, Speaker = Silence {}
-
-fn open_ears(tab: BrowserTab) -> Int {
-  wait(100ms)
-  tab.count(css(".chef .jet"))
-}
 
 // A phone's screen, with the clock running and 36 psi in the boiler.
 fn start_on_a_phone() -> BrowserTab {
@@ -25,25 +23,30 @@ fn pressed_pads(tab: BrowserTab) -> List<Text> { tab.texts(css(".pad[aria-presse
 
 test "two thumbs lift him off, and each ear shuts when its own thumb is lifted" {
   set_time_limit(120s)
-  (first, second, side_left_open) =
-    each(("Left ear", "Right ear", "1"), ("Right ear", "Left ear", "-1"))
+  (first, second) = each(("Left ear", "Right ear"), ("Right ear", "Left ear"))
+  (first_ear, second_ear) = if first == "Left ear" {
+    (Side.left, Side.right)
+  } else {
+    (Side.right, Side.left)
+  }
+
   tab = start_on_a_phone()
   tab.finger_down(first, 30, 30, finger: 1)
-  expect open_ears(tab) == 1 and chef_pose(tab).y == 36.0
+  expect open_ears_after_a_frame(tab) == [first_ear] and chef_pose(tab).y == 36.0
   tab.finger_down(second, 30, 30, finger: 2)
   wait(500ms)
-  expect open_ears(tab) == 2 and pressed_pads(tab) == ["Left ear", "Right ear"]
+  expect open_ears_after_a_frame(tab) == [:left, :right]
+    and pressed_pads(tab) == ["Left ear", "Right ear"]
   expect chef_pose(tab).y > 80.0 and chef_pose(tab).x == 140.0 and chef_pose(tab).lean == 0.0
 
   tab.finger_up(finger: 1)
-  expect open_ears(tab) == 1 and pressed_pads(tab) == [second]
-  expect tab.attribute(css(".chef .jet"), "data-side") == side_left_open
+  expect open_ears_after_a_frame(tab) == [second_ear] and pressed_pads(tab) == [second]
   tab.finger_down(first, 30, 30, finger: 1)
-  expect open_ears(tab) == 2
+  expect open_ears_after_a_frame(tab) == [:left, :right]
   tab.finger_up(finger: 2)
-  expect open_ears(tab) == 1 and pressed_pads(tab) == [first]
+  expect open_ears_after_a_frame(tab) == [first_ear] and pressed_pads(tab) == [first]
   tab.finger_up(finger: 1)
-  expect open_ears(tab) == 0
+  expect open_ears_after_a_frame(tab) == []
 }
 
 test "thumbs that slide off their pads keep the ears open until they're lifted" {
@@ -53,11 +56,11 @@ test "thumbs that slide off their pads keep the ears open until they're lifted" 
   tab.finger_down("Right ear", 30, 30, finger: 2)
   tab.finger_move("Left ear", 30, -200, finger: 1)
   tab.finger_move("Right ear", 100, -200, finger: 2)
-  expect open_ears(tab) == 2
+  expect open_ears_after_a_frame(tab) == [:left, :right]
   tab.finger_up(finger: 1)
-  expect open_ears(tab) == 1 and pressed_pads(tab) == ["Right ear"]
+  expect open_ears_after_a_frame(tab) == [:right] and pressed_pads(tab) == ["Right ear"]
   tab.finger_up(finger: 2)
-  expect open_ears(tab) == 0
+  expect open_ears_after_a_frame(tab) == []
 }
 
 test "two fingers on one pad open one ear, until both are lifted" {
@@ -65,11 +68,11 @@ test "two fingers on one pad open one ear, until both are lifted" {
   tab = start_on_a_phone()
   tab.finger_down("Left ear", 30, 30, finger: 1)
   tab.finger_down("Left ear", 90, 30, finger: 2)
-  expect open_ears(tab) == 1
+  expect open_ears_after_a_frame(tab) == [:left]
   tab.finger_up(finger: 1)
-  expect open_ears(tab) == 1
+  expect open_ears_after_a_frame(tab) == [:left]
   tab.finger_up(finger: 2)
-  expect open_ears(tab) == 0
+  expect open_ears_after_a_frame(tab) == []
 }
 
 test "when the phone takes the touches away, both ears shut" {
@@ -77,9 +80,9 @@ test "when the phone takes the touches away, both ears shut" {
   tab = start_on_a_phone()
   tab.finger_down("Left ear", 30, 30, finger: 1)
   tab.finger_down("Right ear", 30, 30, finger: 2)
-  expect open_ears(tab) == 2
+  expect open_ears_after_a_frame(tab) == [:left, :right]
   tab.cancel_touch()
-  expect open_ears(tab) == 0
+  expect open_ears_after_a_frame(tab) == []
 }
 
 test "a crash that's flown with thumbs can be retried with one, however the phone is held" {
@@ -94,7 +97,7 @@ test "a crash that's flown with thumbs can be retried with one, however the phon
   tab.finger_up(finger: 1)
   tab.finger_up(finger: 2)
   wait(3s)
-  expect tab.texts(css(".outcome h2")) == ["Flat as a crêpe"]
+  expect card_title(tab) == "Flat as a crêpe"
   tab.tap("Retry last landing")
   expect tab.count(css(".outcome")) == 0 and chef_pose(tab).y == 36.0
 }
@@ -104,12 +107,12 @@ test "a pad holds its ear open for as long as it's pressed, and works together w
   tab = start_flying()
   wait(1s)
   tab.finger_down("Right ear", 10, 10)
-  expect open_ears(tab) == 1 and tab.attribute(css(".chef .jet"), "data-side") == "1"
+  expect open_ears_after_a_frame(tab) == [:right]
   tab.key_down("left")
-  expect open_ears(tab) == 2 and chef_pose(tab).y > 36.0
+  expect open_ears_after_a_frame(tab) == [:left, :right] and chef_pose(tab).y > 36.0
   tab.key_up("left")
   tab.finger_up()
-  expect open_ears(tab) == 0
+  expect open_ears_after_a_frame(tab) == []
 }
 
 test "a thumb that's lifted during a pause doesn't leave an ear open" {
@@ -120,7 +123,7 @@ test "a thumb that's lifted during a pause doesn't leave an ear open" {
   tab.press("p")
   tab.finger_up()
   tab.click("Resume")
-  expect open_ears(tab) == 0
+  expect open_ears_after_a_frame(tab) == []
 }
 
 test "with the ears swapped, the left key opens the right ear, and the page says so" {
@@ -132,7 +135,7 @@ test "with the ears swapped, the left key opens the right ear, and the page says
   tab.click("Take off")
   wait(1s)
   tab.key_down("left")
-  expect open_ears(tab) == 1 and tab.attribute(css(".chef .jet"), "data-side") == "1"
+  expect open_ears_after_a_frame(tab) == [:right]
   expect tab.texts(css(".pad.left[aria-pressed=true] span")) == ["Right ear"]
 }
 

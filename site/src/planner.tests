@@ -1,6 +1,7 @@
-import test_tabs { BrowserTab, css, wait }
+import test_tabs { BrowserTab, css, open_tab, wait }
 import ./helpers {
-  Silence, chef_pose, fly, hold, psi_shown, start_flying, start_planning, to_the_cake,
+  Silence, chef_pose, dishes_with, fly, hold, open_ears, psi_shown, start_flying, start_planning,
+  ticket_names, time_shown, to_the_cake,
 }
 import ./kitchen { Dish }
 import ./levels { Level }
@@ -8,8 +9,6 @@ import ./routes
 import ./sound { Speaker }
 
 with test_tabs, Speaker = Silence {}
-
-fn tickets(tab: BrowserTab) -> List<Text> { tab.texts(css(".ticket .name")) }
 
 // Each leg's part of the line.
 fn plan_line(tab: BrowserTab) -> List<Text> {
@@ -22,19 +21,19 @@ test "nothing happens until he takes off" {
   tab = start_planning()
   wait(2s)
   tab.click("Take off")
-  expect psi_shown(tab) == 0 and tab.texts(css(".time")) == ["0:00.0"]
+  expect psi_shown(tab) == 0 and time_shown(tab) == "0:00.0"
 }
 
 test "moving a ticket changes the line and the numbers on both maps" {
   set_time_limit(120s)
   tab = start_planning()
-  expect tickets(tab) == ["Fallen cake", "Burning sauce"]
+  expect ticket_names(tab) == ["Fallen cake", "Burning sauce"]
   expect tab.texts(css(".ticket .rate")) == ["+18 psi/s", "+30 psi/s"]
   expect plan_line(tab)
     == ["140,-36 355,-170 550,-94", "550,-94 405,-460 130,-384", "130,-384 305,-780 590,-704"]
   tab.focus(css("li:first-child button"))
   for key in ["space", "down", "space"] { tab.press(key) }
-  expect tickets(tab) == ["Burning sauce", "Fallen cake"]
+  expect ticket_names(tab) == ["Burning sauce", "Fallen cake"]
   expect plan_line(tab) == [
     "140,-36 405,-263 405,-460 130,-384",
     "130,-384 405,-460 550,-94",
@@ -61,43 +60,39 @@ test "the keyboard can pick out a dish's light too" {
   expect tab.attribute(css(".refueling"), "data-dish") == "sauce"
 }
 
-// The dishes whose light is drawn, from this kitchen's.
-fn lit(tab: BrowserTab, dishes: [Dish]) -> List<Dish> {
-  dishes.filter(it => tab.count(css(".refueling[data-dish={it.name}]")) == 1)
-}
-
 test "every ticket shows its own dish's light, to a pointer or the keyboard, until it's left" {
   set_time_limit(120s)
   level = Level.all[each(0..5)]
   dishes = level.kitchen().mistakes.map(it => it.dish)
-  tab = test_tabs.open_tab("/")
+  every_light = Dish.all.filter(it => dishes.has(it))
+  tab = open_tab("/")
   tab.set_frame_rate(10)
   tab.click(css(".kitchens li:nth-child({Int(level) + 1}) button"))
   for dish in dishes {
     tab.hover(css(".name", text: dish.ruined_name))
-    expect lit(tab, dishes) == [dish]
+    expect dishes_with(tab, ".refueling") == [dish]
   }
 
   tab.hover("Take off")
-  expect lit(tab, dishes) == dishes
+  expect dishes_with(tab, ".refueling") == every_light
   for dish in reverse dishes {
     tab.press("shift+tab")
-    expect lit(tab, dishes) == [dish]
+    expect dishes_with(tab, ".refueling") == [dish]
   }
 
   // The light stays with a ticket that's being moved.
   for key in ["space", "down", "space"] {
     tab.press(key)
-    expect lit(tab, dishes) == [dishes[0]]
+    expect dishes_with(tab, ".refueling") == [dishes[0]]
   }
 
   tab.focus("Take off")
-  expect lit(tab, dishes) == dishes
+  expect dishes_with(tab, ".refueling") == every_light
 
   // A drag moves the focus too, and that mustn't leave one dish lit when the pointer has gone.
   tab.drag("Move {dishes[0].ruined_name}", "Move {dishes[1].ruined_name}")
   tab.hover("Take off")
-  expect lit(tab, dishes) == dishes
+  expect dishes_with(tab, ".refueling") == every_light
 }
 
 test "a pause holds him in mid-air, and shows what's left to do" {
@@ -105,17 +100,17 @@ test "a pause holds him in mid-air, and shows what's left to do" {
   tab = start_flying()
   fly(tab, to_the_cake)
   hold(tab, ["left", "right"], 600ms)
-  (pose, time) = (chef_pose(tab), tab.texts(css(".time")))
+  (pose, time) = (chef_pose(tab), time_shown(tab))
   tab.press("p")
   tab.press("r")
   wait(2s)
   expect chef_pose(tab) == pose
-  expect tickets(tab) == ["Perfect cake", "Burning sauce"]
+  expect ticket_names(tab) == ["Perfect cake", "Burning sauce"]
   chef = "{pose.x.round()},{-pose.y.round()}"
   expect plan_line(tab) == ["{chef} 405,-460 130,-384", "130,-384 305,-780 590,-704"]
   expect tab.texts(css(".pin")) == ["✓", "2"] and tab.count(css(".refueling")) == 1
   tab.click("Resume")
-  expect tab.texts(css(".time")) == time
+  expect time_shown(tab) == time
   wait(200ms)
   expect chef_pose(tab) != pose
 }
@@ -128,7 +123,7 @@ test "leaving the tab pauses the game, and shuts his ears" {
   tab.show()
   tab.click("Resume")
   wait(200ms)
-  expect tab.count(css(".chef .jet")) == 0
+  expect open_ears(tab) == []
 }
 
 test "the sound can be turned off, and stays off" {

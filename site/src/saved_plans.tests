@@ -1,5 +1,5 @@
 import test_tabs { css, open_tab }
-import ./helpers { Silence, enter, fly, move_to_top, start_planning, tickets }
+import ./helpers { Silence, enter, fly, kitchen_stars, move_to_top, start_planning, ticket_dishes }
 import ./routes
 import ./sound { Speaker }
 
@@ -20,21 +20,21 @@ test "orders are kept through Kitchens and a reload, and a damaged one costs not
 
   tab.reload()
   enter(tab, :brasserie)
-  expect tickets(tab) == [:toast, :soup, :sauce, :cake]
+  expect ticket_dishes(tab) == [:toast, :soup, :sauce, :cake]
   enter(tab, :bistro)
-  expect tickets(tab) == [:sauce, :cake]
+  expect ticket_dishes(tab) == [:sauce, :cake]
   enter(tab, :cellar)
-  expect tickets(tab) == [:cake, :roast, :soup, :sundae, :sauce, :toast]
+  expect ticket_dishes(tab) == [:cake, :roast, :soup, :sundae, :sauce, :toast]
 
   expect tab.stored(:local, "chef-plan-brasserie") == `["toast","soup","sauce","cake"]`
   for damaged in [`["soup","soup","sauce","cake"]`, `["toast","soup","sauce","pie"]`, `["toa`] {
     tab.store(:local, "chef-plan-brasserie", damaged)
     tab.reload()
-    expect tab.texts(css(".kitchens .stars"))[0] == "★★★"
+    expect kitchen_stars(tab)[0] == "★★★"
     enter(tab, :brasserie)
-    expect tickets(tab) == [:soup, :toast, :sauce, :cake]
+    expect ticket_dishes(tab) == [:soup, :toast, :sauce, :cake]
     enter(tab, :bistro)
-    expect tickets(tab) == [:sauce, :cake]
+    expect ticket_dishes(tab) == [:sauce, :cake]
     expect not tab.is_checked("Sound") and tab.is_checked("Left key flies left")
   }
 
@@ -57,7 +57,7 @@ test "every kitchen keeps its own order, even while the storage is full" {
     var order = level.kitchen().mistakes.map(it => it.dish)
     order.swap(0, 1)
     enter(tab, level)
-    expect tickets(tab) == order
+    expect ticket_dishes(tab) == order
   }
 }
 
@@ -68,5 +68,5 @@ test "the next kitchen opens with its own order" {
   tab.click("Take off")
   fly(tab, routes.route(:bistro))
   tab.click("Next kitchen")
-  expect tickets(tab) == [:cake, :toast, :soup, :sauce]
+  expect ticket_dishes(tab) == [:cake, :toast, :soup, :sauce]
 }

@@ -1,6 +1,10 @@
 // Taking the chef from the autopilot, on the page.
 import test_tabs { BrowserTab, css, open_tab, wait }
-import ./helpers { Pose, Silence, chef_pose, enter, fly, hold, psi_shown, start_planning }
+import ./helpers {
+  Silence, advice_shown, chef_facing, chef_pose, enter, flight_readings, fly, hold, leg_name,
+  move_to_top, open_at, psi_shown, saved_and_time, start_planning, starting_pose, ticket_dishes,
+  ticket_names, verdict_shown,
+}
 import ./routes
 import ./sound { Speaker }
 
@@ -17,17 +21,13 @@ fn commands(tab: BrowserTab) -> List<Str> {
   ["Stop", "Retry", "Pause"].filter(it => tab.is_visible(it))
 }
 
-fn saved_and_time(tab: BrowserTab) -> List<Text> { tab.texts(css("dd")) }
-
-const at_the_start = Pose { x: 140.0, y: 36.0, lean: 0.0 }
-
 // From 0:02 in the Bistro, `press` holds his right ear open for a second.
 fn expect_to_turn_his_back(tab: BrowserTab, press: fn()) {
-  expect chef_pose(tab) == at_the_start and psi_shown(tab) == 36 and commands(tab) == ["Stop"]
+  expect chef_pose(tab) == starting_pose and psi_shown(tab) == 36 and commands(tab) == ["Stop"]
   press()
-  expect tab.attribute(css(".chef"), "data-facing") == "left" and psi_shown(tab) == 28
+  expect chef_facing(tab) == "left" and psi_shown(tab) == 28
   wait(10s)
-  expect chef_pose(tab) == at_the_start and psi_shown(tab) == 28
+  expect chef_pose(tab) == starting_pose and psi_shown(tab) == 28
   expect saved_and_time(tab) == ["0 of 2", "0:13.0"] and tab.count(css(".station.ruined")) == 2
   expect commands(tab) == ["Retry", "Pause"]
 }
@@ -64,23 +64,23 @@ test "on a phone, a thumb takes over, and holds its ear open until it's lifted" 
 
 test "the advice invites a takeover until there has been one" {
   tab = watch_bistro(1s)
-  expect tab.texts(css(".advice"))
-    == ["The autopilot has the same two keys as you. Press either one to take over."]
+  expect advice_shown(tab)
+    == "The autopilot has the same two keys as you. Press either one to take over."
   tab.right_click("Left ear")
   expect commands(tab) == ["Stop"]
   tab.click("Left ear")
-  expect tab.texts(css(".advice")) == ["Fallen cake! Let him glare, and the pressure builds."]
+  expect advice_shown(tab) == "Fallen cake! Let him glare, and the pressure builds."
 }
 
 test "taken over in mid-air, he carries on, and Retry goes back to the autopilot's landing" {
   set_time_limit(120s)
   tab = watch_bistro(11s)
-  before = (chef_pose(tab), psi_shown(tab), saved_and_time(tab))
+  before = flight_readings(tab)
 
   // He has 70.4 psi, which the gauge rounds up.
   expect psi_shown(tab) == 71 and saved_and_time(tab) == ["1 of 2", "0:11.0"]
   tab.press("a")
-  expect (chef_pose(tab), psi_shown(tab), saved_and_time(tab)) == before
+  expect flight_readings(tab) == before
   wait(50ms)
   expect chef_pose(tab).y > before.0.y
   wait(3s)
@@ -95,15 +95,15 @@ test "a pause after taking over has the legs that are left, the same order and n
   tab = open_tab("/")
   tab.set_frame_rate(10)
   enter(tab, :patisserie)
-  helpers.move_to_top(tab, :souffle)
-  helpers.move_to_top(tab, :cake)
+  move_to_top(tab, :souffle)
+  move_to_top(tab, :cake)
   tab.click("Test my plan")
   tab.click("Watch my plan")
   wait(40s)
   tab.press("left")
   tab.press("p")
-  expect tab.texts(css(".ticket .name")) == ["Perfect cake", "Sunken soufflé", "Burning sauce"]
-  expect tab.texts(css(".verdict")).join("") == "" and not tab.is_visible("Watch my plan")
+  expect ticket_names(tab) == ["Perfect cake", "Sunken soufflé", "Burning sauce"]
+  expect verdict_shown(tab) == "" and not tab.is_visible("Watch my plan")
   expect tab.count(css(".plan-line")) == 3
   for leg in [
     "2 of 4: to the sunken soufflé",
@@ -111,12 +111,12 @@ test "a pause after taking over has the legs that are left, the same order and n
     "4 of 4: to the dining room",
   ] {
     tab.click("Next leg")
-    expect helpers.leg_name(tab) == "Leg {leg}"
+    expect leg_name(tab) == "Leg {leg}"
   }
 
   tab.click("Start over")
   expect tab.count(css(".station.ruined")) == 3
-  expect helpers.tickets(tab) == [:cake, :souffle, :sauce]
+  expect ticket_dishes(tab) == [:cake, :souffle, :sauce]
   tab.click("Take off")
   expect saved_and_time(tab) == ["0 of 3", "0:00.0"] and psi_shown(tab) == 0
 }
@@ -166,7 +166,7 @@ test "a demonstration that has ended can't be taken over, and the verdict outlas
   tab.press("left")
   tab.click("Right ear")
   wait(1s)
-  expect tab.texts(css(".advice")).join("") == ""
+  expect advice_shown(tab) == ""
   expect tab.is_visible("That's one way to do it") and saved_and_time(tab) == ["2 of 2", "0:23.2"]
   tab.click("My turn")
   expect tab.is_visible("Watch my plan") and tab.count(css(".station.ruined")) == 2
@@ -182,7 +182,7 @@ test "a tap in the planner isn't kept for a takeover, and one at 0:00 can be sta
     expect tab.is_visible("Start over") and not tab.is_visible("Take off")
   } else {
     wait(1s)
-    expect tab.attribute(css(".chef"), "data-facing") == "right" and psi_shown(tab) == 18
+    expect chef_facing(tab) == "right" and psi_shown(tab) == 18
   }
 }
 
@@ -206,7 +206,7 @@ test "a flight that's taken over earns no stars, even after a pause, and the nex
 }
 
 fn plan_on_a_small_phone() -> BrowserTab {
-  tab = helpers.open_at(360, 560)
+  tab = open_at(360, 560)
   tab.set_frame_rate(20)
   tab.tap("Play")
   wait(1s)

@@ -1,6 +1,9 @@
 // Tapping a button while other fingers are on the screen.
 import test_tabs { BrowserTab, css, wait }
-import ./helpers { Pose, Silence, chef_pose, start_at }
+import ./helpers {
+  Silence, chef_pose, open_at, open_ears_after_a_frame, retry_count, start_at, starting_pose,
+  strand, time_shown,
+}
 import ./sound { Speaker }
 
 with test_tabs, Speaker = Silence {}
@@ -9,14 +12,6 @@ fn tap_with_second_finger(tab: BrowserTab, button: Str) {
   tab.finger_down(button, 20, 20, finger: 2)
   tab.finger_up(finger: 2)
 }
-
-fn open_ears(tab: BrowserTab) -> List<Text> {
-  wait(100ms)
-  sides = [("left", "-1"), ("right", "1")]
-  sides.filter(it => tab.count(css(".chef .jet[data-side='{it.1}']")) == 1).map(it => "{it.0}")
-}
-
-fn retries(tab: BrowserTab) -> Int? { tab.attribute(css(".commands"), "data-retries")?.to_int() }
 
 test "Pause takes a tap while the other thumb is on a pad" {
   set_time_limit(120s)
@@ -27,7 +22,7 @@ test "Pause takes a tap while the other thumb is on a pad" {
   tab.finger_up()
   wait(1s)
   tab.tap("Resume")
-  expect tab.texts(css(".time")) == ["0:02.0"] and open_ears(tab) == []
+  expect time_shown(tab) == "0:02.0" and open_ears_after_a_frame(tab) == []
 }
 
 test "a thumb retries once while the other is on a pad, and that ear stays open" {
@@ -41,9 +36,9 @@ test "a thumb retries once while the other is on a pad, and that ear stays open"
   wait(fall)
   expect tab.count(css(".outcome")) == if button == "Retry" { 0 } else { 1 }
   tap_with_second_finger(tab, button)
-  expect tab.count(css(".outcome")) == 0 and open_ears(tab) == ["left"]
-  expect chef_pose(tab) == Pose { x: 140.0, y: 36.0, lean: 0.0 }
-  expect retries(tab) == 1
+  expect tab.count(css(".outcome")) == 0 and open_ears_after_a_frame(tab) == [:left]
+  expect chef_pose(tab) == starting_pose
+  expect retry_count(tab) == 1
 }
 
 // What the first finger does while the second taps.
@@ -64,7 +59,7 @@ test "each tap acts once, whatever the other finger did in it or in the tap befo
   tab = start_at(390, 664)
   for earlier_taps, grip in Grip.all.flat_map(it => [it, it, Grip.off_the_screen]) {
     tap_with(tab, grip, "Retry")
-    expect retries(tab) == earlier_taps + 1
+    expect retry_count(tab) == earlier_taps + 1
   }
 }
 
@@ -76,7 +71,7 @@ test "a finger that slides onto a button or off it doesn't press it" {
   tab.finger_down(from, 20, 20, finger: 2)
   tab.finger_move(to, 20, 20, finger: 2)
   tab.finger_up(finger: 2)
-  expect retries(tab) == 0 and tab.is_visible("Pause")
+  expect retry_count(tab) == 0 and tab.is_visible("Pause")
 }
 
 // Between them, these have every kind of card, and every button that's shown beside the pads.
@@ -88,12 +83,12 @@ table Scene | buttons: Int {
 }
 
 fn stage(scene: Scene) -> BrowserTab {
-  tab = helpers.open_at(390, 664)
+  tab = open_at(390, 664)
   for name in ["Play", "Show me"] { tab.click(name) }
   match scene {
     :watching => wait(1s)
     :watched => wait(24s)
-    :stranded => helpers.strand(tab)
+    :stranded => strand(tab)
     :served => {
       wait(23100ms)
       tab.press("left")

@@ -1,7 +1,8 @@
 import json
 import test_tabs { BrowserTab, css, open_tab, wait }
 import ./helpers {
-  Silence, chef_pose, enter, fly, leg_name, move_to_top, psi_shown, start_flying, start_planning,
+  Silence, dishes_with, enter, flight_readings, fly_and_look, leg_name, move_to_top, saved_and_time,
+  start_flying, start_planning, ticket_dishes, verdict_shown,
 }
 import ./kitchen { Dish }
 import ./routes
@@ -9,26 +10,24 @@ import ./sound { Speaker }
 
 with test_tabs, Speaker = Silence {}
 
-fn verdict(tab: BrowserTab) -> Text { tab.texts(css(".verdict")).join("") }
-
 test "a test names and shows the leg where it gave up, and its verdict goes when the order changes" {
   set_time_limit(120s)
   tab = open_tab("/")
   enter(tab, :brasserie)
   tab.click("Test my plan")
   gave_up = "The autopilot gave up in leg 3 of 5, to the burning sauce. You may fly it better."
-  expect verdict(tab) == gave_up and leg_name(tab) == "Leg 3 of 5: to the burning sauce"
+  expect verdict_shown(tab) == gave_up and leg_name(tab) == "Leg 3 of 5: to the burning sauce"
   expect tab.count(css(".station.ruined")) == 2 and not tab.is_visible("Watch my plan")
 
   // Neither of these changes the order.
   tab.click("Previous leg")
   move_to_top(tab, :soup)
-  expect verdict(tab) == gave_up
+  expect verdict_shown(tab) == gave_up
 
   move_to_top(tab, :toast)
-  expect verdict(tab) == ""
+  expect verdict_shown(tab) == ""
   tab.press_in("Test my plan", "enter")
-  expect verdict(tab) == "The autopilot served dinner." and tab.is_visible("Watch my plan")
+  expect verdict_shown(tab) == "The autopilot served dinner." and tab.is_visible("Watch my plan")
   move_to_top(tab, :cake)
   expect not tab.is_visible("Watch my plan")
 }
@@ -37,34 +36,31 @@ test "the verdict goes when the flight goes on or starts over, or the kitchen is
   tab = start_planning()
   for buttons in ["Take off, Pause", "Resume, Pause", "Start over", "Kitchens, Play"] {
     tab.click("Test my plan")
-    expect verdict(tab).ends_with("served dinner.")
+    expect verdict_shown(tab).ends_with("served dinner.")
     for name in buttons.split_text(", ") {
       tab.click(name)
       wait(100ms)
     }
 
-    expect verdict(tab) == "" and tab.is_visible("Test my plan")
+    expect verdict_shown(tab) == "" and tab.is_visible("Test my plan")
   }
 }
 
-// What the page shows of a flight.
-fn readings(tab: BrowserTab) -> (helpers.Pose, Int, List<Text>) {
-  (chef_pose(tab), psi_shown(tab), tab.texts(css("dd")))
-}
-
 fn look_over_the_plan(tab: BrowserTab) {
-  before = readings(tab)
+  before = flight_readings(tab)
   tab.press("p")
   tab.click("Next leg")
   expect leg_name(tab) == "Leg 2 of 3: to the burning sauce"
   tab.click("Test my plan")
-  expect verdict(tab) == "Starting from where Retry would put him, the autopilot served dinner."
+  expect verdict_shown(tab)
+    == "Starting from where Retry would put him, the autopilot served dinner."
   expect not tab.is_visible("Watch my plan")
   tab.click("Next leg")
   expect leg_name(tab) == "Leg 3 of 3: to the dining room"
   expect tab.stored(:local, "chef-records") is none
   tab.click("Resume")
-  expect readings(tab) == before and tab.attribute(css(".station.ruined"), "data-dish") == "sauce"
+  expect flight_readings(tab) == before
+    and tab.attribute(css(".station.ruined"), "data-dish") == "sauce"
 }
 
 // The keys are played blind, so the flight is only won if the pause leaves his speed alone too.
@@ -72,7 +68,7 @@ test "a test in mid-air costs the flight nothing, and it can still earn three st
   set_time_limit(120s)
   tab = start_flying()
   var has_paused = false
-  helpers.fly_and_look(tab, routes.route(:bistro), :bistro, shift => {
+  fly_and_look(tab, routes.route(:bistro), :bistro, shift => {
     if not has_paused and shift.unfixed.size == 1 and shift.body.y > 250.0 {
       look_over_the_plan(tab)
       has_paused = true
@@ -90,11 +86,11 @@ test "the page's own autopilot gives the hotel's verdicts" {
   tab = open_tab("/")
   enter(tab, :hotel)
   tab.click("Test my plan")
-  expect verdict(tab).contains("gave up in leg 7 of 8")
+  expect verdict_shown(tab).contains("gave up in leg 7 of 8")
   tab.store(:local, "chef-plan-hotel", `["sundae","toast","roast","soup","souffle","cake","sauce"]`)
   enter(tab, :hotel)
   tab.click("Test my plan")
-  expect verdict(tab) == "The autopilot served dinner."
+  expect verdict_shown(tab) == "The autopilot served dinner."
 }
 
 // Watches to the end, and gives the dishes in the order that they were seen to be saved.
@@ -103,9 +99,8 @@ fn watch(tab: BrowserTab, button: Str) -> List<Dish> {
   var order = List<Dish>()
   while not tab.is_visible("My turn") {
     wait(1s)
-    for dish in Dish.all {
-      is_saved = tab.count(css(".station:not(.ruined)[data-dish={dish.name}]")) == 1
-      if is_saved and not order.has(dish) { order.push(dish) }
+    for dish in dishes_with(tab, ".station:not(.ruined)") {
+      if not order.has(dish) { order.push(dish) }
     }
   }
 
@@ -123,9 +118,9 @@ test "a plan that has passed can be watched, which wins nothing and leaves it as
   enter(tab, :patisserie)
   tab.click("Test my plan")
   expect watch(tab, "Watch my plan") == order
-  expect tab.count(css(".station.ruined")) == 3 and helpers.tickets(tab) == order
+  expect tab.count(css(".station.ruined")) == 3 and ticket_dishes(tab) == order
   expect tab.is_visible("Watch my plan") and tab.stored(:local, "chef-records") is none
   expect watch(tab, "Show me") == [:souffle, :cake, :sauce]
   tab.click("Take off")
-  expect tab.texts(css("dd")) == ["0 of 3", "0:00.0"]
+  expect saved_and_time(tab) == ["0 of 3", "0:00.0"]
 }

@@ -1,19 +1,17 @@
-import test_tabs { BrowserTab, css }
-import ./helpers { Silence, fly, leg_name, move_to_top, start_flying, start_planning, to_the_cake }
+import test_tabs { BrowserTab, css, open_tab, wait }
+import ./helpers {
+  Silence, chef_pose, dishes_with, enter, fly, hold, leg_name, move_to_top, start_flying,
+  start_planning, to_the_cake,
+}
 import ./kitchen { Dish }
 import ./routes
 import ./sound { Speaker }
 
 with test_tabs, Speaker = Silence {}
 
-// The dishes that have such a thing drawn for them.
-fn drawn(tab: BrowserTab, selector: Str) -> List<Dish> {
-  Dish.all.filter(it => tab.count(css("{selector}[data-dish={it.name}]")) == 1)
-}
-
 fn expect_ruined(tab: BrowserTab, dishes: [Dish]) {
   for selector in [".station.ruined", ".refueling", ".pin:not(.done)"] {
-    expect drawn(tab, selector) == dishes
+    expect dishes_with(tab, selector) == dishes
   }
 }
 
@@ -73,8 +71,8 @@ test "each leg marks where he could refuel, and the whole plan has its first leg
 }
 
 test "a leg's part of the line stands out, and goes over the top of the pâtisserie's glass" {
-  tab = test_tabs.open_tab("/")
-  helpers.enter(tab, :patisserie)
+  tab = open_tab("/")
+  enter(tab, :patisserie)
   expect tab.count(css(".plan-line")) == 4 and tab.count(css(".leg-line")) == 0
   tab.click("Next leg")
   expect tab.attribute(css(".leg-line"), "points")
@@ -98,9 +96,9 @@ test "a dish of an earlier leg gives no light, even when its ticket is pointed a
   tab = start_planning()
   for _ in 0..2 { tab.click("Next leg") }
   tab.hover(css(".name", text: "Fallen cake"))
-  expect drawn(tab, ".refueling") == []
+  expect dishes_with(tab, ".refueling") == []
   tab.hover(css(".name", text: "Burning sauce"))
-  expect drawn(tab, ".refueling") == [:sauce]
+  expect dishes_with(tab, ".refueling") == [:sauce]
 }
 
 test "a leg isn't shown outside the planner, which opens with the whole plan" {
@@ -108,14 +106,15 @@ test "a leg isn't shown outside the planner, which opens with the whole plan" {
   tab = start_planning()
   for _ in 0..3 { tab.click("Next leg") }
   tab.click(leave)
-  expect drawn(tab, ".station.ruined") == [:cake, :sauce] and drawn(tab, ".pin.done") == []
+  expect dishes_with(tab, ".station.ruined") == [:cake, :sauce]
+    and dishes_with(tab, ".pin.done") == []
   tab.click(come_back)
   expect leg_name(tab) == "The whole plan: 3 legs"
 }
 
 test "a dish that was saved out of turn has no leg, and the others keep their numbers" {
   set_time_limit(120s)
-  tab = test_tabs.open_tab("/")
+  tab = open_tab("/")
   tab.store(:local, "chef-plan-bistro", `["sauce","cake"]`)
   for name in ["Play", "Take off"] { tab.click(name) }
   fly(tab, to_the_cake)
@@ -139,19 +138,19 @@ test "once dinner is served, there's nothing left to plan" {
 
 test "a pause beside the hotel's sauce shows the line to the dining room" {
   set_time_limit(120s)
-  tab = test_tabs.open_tab("/")
+  tab = open_tab("/")
   tab.set_frame_rate(10)
-  helpers.enter(tab, :hotel)
+  enter(tab, :hotel)
   tab.click("Show me")
-  test_tabs.wait(67500ms)
-  helpers.hold(tab, ["right"], 1100ms)
+  wait(67500ms)
+  hold(tab, ["right"], 1100ms)
   tab.press("p")
-  pose = helpers.chef_pose(tab)
+  pose = chef_pose(tab)
   expect (pose.x.round(), pose.y.round()) == (443.0, 1851.0)
   expect leg_name(tab) == "The whole plan: 1 leg"
   expect tab.attribute(css(".plan-line"), "points")
     == "443,-1851 490,-2000 305,-2255 305,-2460 590,-2384"
   expect not tab.has_text(css("body"), "Something went wrong")
   tab.click("Resume")
-  expect helpers.chef_pose(tab) == pose
+  expect chef_pose(tab) == pose
 }
