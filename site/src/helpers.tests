@@ -16,29 +16,47 @@ pub Silence is Speaker {
   fn play(self, _event: Event) {}
 }
 
-// A touch screen, on the title. Frames are slow in Chromium, so this asks for few of them.
-pub fn open_at(width: Int, height: Int) -> BrowserTab {
+// A touch screen, on the title. Drawing is slow in Chromium, so unless `is_animated` it has ten
+// frames a second and reduced motion, which also lets a resized window settle at once.
+pub fn open_phone(width: Int, height: Int, is_animated: Bool = false) -> BrowserTab {
   tab = test_tabs.open_blank_tab()
   tab.add_touch_screen()
-  tab.set_reduced_motion(true)
+  tab.set_reduced_motion(not is_animated)
   tab.resize(width, height)
   tab.visit("/")
-  tab.set_frame_rate(10)
+  if not is_animated { tab.set_frame_rate(10) }
   tab
 }
 
-// The Bistro on a touch screen, at 0:02.
-pub fn start_at(width: Int, height: Int) -> BrowserTab {
-  tab = open_at(width, height)
-  tab.click("Play")
-  tab.click("Take off")
+// The Bistro's planner, on a touch screen.
+pub fn plan_on_a_phone(width: Int, height: Int, is_animated: Bool = false) -> BrowserTab {
+  tab = open_phone(width, height, is_animated: is_animated)
+  tab.tap("Play")
+
+  // Another button may come up where Play was, and a tap at once would count as a double press.
+  wait(1s)
+  tab
+}
+
+// The Bistro on a touch screen, at 0:02 and 36 psi.
+pub fn take_off_on_a_phone(width: Int, height: Int, is_animated: Bool = false) -> BrowserTab {
+  tab = plan_on_a_phone(width, height, is_animated: is_animated)
+  tab.tap("Take off")
   wait(2s)
   tab
 }
 
+// The Bistro's planner, in a window with a mouse.
 pub fn start_planning() -> BrowserTab {
   tab = open_tab("/")
   tab.click("Play")
+  tab
+}
+
+// The Bistro at 0:00, in a window with a mouse.
+pub fn start_flying() -> BrowserTab {
+  tab = start_planning()
+  tab.click("Take off")
   tab
 }
 
@@ -55,13 +73,6 @@ pub fn move_to_top(tab: BrowserTab, dish: Dish) {
   tab.press("space")
   for _ in 0..place { tab.press("up") }
   tab.press("space")
-}
-
-// Opens the first kitchen, with the clock running.
-pub fn start_flying() -> BrowserTab {
-  tab = start_planning()
-  tab.click("Take off")
-  tab
 }
 
 pub fn hold(tab: BrowserTab, keys: [Str], time: Duration) {
@@ -110,14 +121,66 @@ pub const to_the_cake: List<Step> = [:glare(:right), :pass(330, 190), :land(540,
 pub const to_the_sauce: List<Step> = to_the_cake + [:pass(450, 470), :land(150, 360)]
 pub const to_the_guests_angry: List<Step> = to_the_sauce + [:pass(270, 790), :land(500, 680)]
 
+// From the title, this plays the Bistro until that card is shown.
+pub fn bring_up(tab: BrowserTab, card: Card) {
+  tab.click("Play")
+  tab.click(if card is :too_fast | :too_tilted | :boiled_over { "Take off" } else { "Show me" })
+  match card {
+    :too_fast => {
+      wait(2s)
+      hold(tab, ["left", "right"], 1500ms)
+      wait(3s)
+    }
+    :too_tilted => {
+      wait(3s)
+      tab.key_down("left")
+      hold(tab, ["right"], 300ms)
+      wait(2s)
+      tab.key_up("left")
+    }
+    :out_of_steam => strand_after_the_cake(tab)
+    :boiled_over => {
+      // The keys change every 50 ms, and each change needs a frame of its own.
+      tab.set_frame_rate(20)
+      fly(tab, to_the_guests_angry)
+    }
+    :served => {
+      take_over_at_the_last_moment(tab)
+      wait(1s)
+    }
+    :demonstration_over => wait(bistro_demonstration + 1s)
+  }
+
+  expect card_title(tab) == card.title
+}
+
+pub table Card       | title: Str {
+  too_fast           | "Flat as a crêpe"
+  too_tilted         | "Upside-down cake"
+  out_of_steam       | "Out of steam"
+  boiled_over        | "The chef boils over!"
+  served             | "Dinner is served!"
+  demonstration_over | "That's one way to do it"
+}
+
+// How long Show me takes to serve dinner there. session.tests holds it to this, in ticks.
+const bistro_demonstration = 23125ms
+
+// From the start of the Bistro's demonstration, this takes over when he's too close to the dining
+// room's floor to miss it.
+pub fn take_over_at_the_last_moment(tab: BrowserTab) {
+  wait(bistro_demonstration - 25ms)
+  tab.press("left")
+}
+
 // From the start of the Bistro's demonstration, this takes over as the cake is saved, hops, and
 // lets off all his steam. The card that comes of that has the most words and buttons of any.
-pub fn strand(tab: BrowserTab) {
+fn strand_after_the_cake(tab: BrowserTab) {
   expect test_tabs.becomes_true(10s, () => saved_shown(tab) == "1 of 2")
   hold(tab, ["left", "right"], 200ms)
   wait(1s)
   hold(tab, ["left"], 13s)
-  expect tab.is_visible("Out of steam") and tab.is_visible("Back to last repair")
+  expect tab.is_visible("Back to last repair")
 }
 
 // Empty if there's no such element.

@@ -1,30 +1,24 @@
 // What covers what, on screens of every shape.
 import test_tabs { BrowserTab, css, wait }
 import ./helpers {
-  Silence, card_title, enter, fly, hold, leg_name, open_at, retry_count, saved_and_time,
-  saved_shown, start_at, strand, to_the_guests_angry,
+  Card, Silence, bring_up, card_title, enter, leg_name, open_phone, retry_count, saved_and_time,
+  saved_shown, take_off_on_a_phone,
 }
 import ./levels { Level }
 import ./sound { Speaker }
 
 with test_tabs, Speaker = Silence {}
 
-fn crash(tab: BrowserTab) {
-  hold(tab, ["left", "right"], 1500ms)
-  wait(3s)
-  expect tab.is_visible("Flat as a crêpe")
-}
-
 test "on a phone that's held sideways, Start over doesn't appear under the player's thumb" {
   set_time_limit(120s)
-  tab = start_at(568, 270)
-  crash(tab)
+  tab = open_phone(568, 270)
+  bring_up(tab, :too_fast)
   expect not tab.bounding_box("Start over").overlaps(tab.bounding_box("Right ear"))
 }
 
 test "on a phone that's held sideways, the clock and the chef can be seen" {
   set_time_limit(120s)
-  tab = start_at(568, 270)
+  tab = take_off_on_a_phone(568, 270)
   expect not tab.bounding_box(css(".time")).overlaps(tab.bounding_box("Left ear"))
   expect not tab.bounding_box(css(".chef")).overlaps(tab.bounding_box(css(".advice")))
 }
@@ -41,9 +35,8 @@ fn expect_pause_to_work_beside_the_card(tab: BrowserTab) {
 
 test "on a phone that's held sideways, Pause stops the clock when he's out of steam" {
   set_time_limit(120s)
-  tab = open_at(667, 330)
-  for name in ["Play", "Show me"] { tab.click(name) }
-  strand(tab)
+  tab = open_phone(667, 330)
+  bring_up(tab, :out_of_steam)
   expect_pause_to_work_beside_the_card(tab)
   expect saved_shown(tab) == "1 of 2"
 }
@@ -51,14 +44,14 @@ test "on a phone that's held sideways, Pause stops the clock when he's out of st
 test "Pause works after a crash, and Resume brings the card back" {
   set_time_limit(120s)
   (width, height) = each((320, 480), (568, 270), (800, 500))
-  tab = start_at(width, height)
-  crash(tab)
+  tab = open_phone(width, height)
+  bring_up(tab, :too_fast)
   expect_pause_to_work_beside_the_card(tab)
 }
 
 test "on a narrow phone, Pause is on the screen" {
   set_time_limit(120s)
-  pause = start_at(320, 480).bounding_box("Pause")
+  pause = take_off_on_a_phone(320, 480).bounding_box("Pause")
   expect pause.x + pause.width <= 320.0
 }
 
@@ -122,7 +115,7 @@ const flight_parts: List<Str> = [
 test "in a small window that's wider than it's tall, the tower and then the chef can be seen" {
   set_time_limit(120s)
   (width, height) = each((412, 380), (480, 320), (500, 480))
-  tab = plan_at(width, height, :bistro)
+  tab = show_whole_tower(:bistro, width, height)
   expect clashes_at(tab, width, height, [".stage", ".planner"]) == []
   expect tab.bounding_box(css(".stage .wall")).width >= 60.0
   tab.click("Take off")
@@ -133,14 +126,14 @@ test "in a small window that's wider than it's tall, the tower and then the chef
 
 test "on any screen, the chef, the instruments and the controls are whole and apart" {
   set_time_limit(120s)
-  tab = start_at(1280, 800)
+  tab = take_off_on_a_phone(1280, 800)
   expect flight_parts.all(it => tab.is_visible(css(it)))
   expect clashes(tab, flight_parts) == []
 }
 
 test "on any screen, the chef is at least 15 pixels tall" {
   set_time_limit(120s)
-  tab = start_at(1280, 800)
+  tab = take_off_on_a_phone(1280, 800)
   faults = on_every_screen(tab, (width, height) => {
     fault_if(tab.bounding_box(css(".chef")).height < 15.0, width, height, "he's too small")
   })
@@ -152,7 +145,12 @@ test "on any screen, the whole tower is seen beside the title or the planner, wh
   set_time_limit(120s)
   (panel, level) =
     each((".title-card", none), (".planner", some(Level.bistro)), (".planner", some(Level.hotel)))
-  tab = if level is some(chosen) { plan_at(1280, 800, chosen) } else { open_at(1280, 800) }
+  tab = if level is some(chosen) {
+    show_whole_tower(chosen, 1280, 800)
+  } else {
+    open_phone(1280, 800)
+  }
+
   tower = ".wall > rect"
   expect tab.is_visible(css(tower)) and tab.is_visible(css(panel))
   faults = on_every_screen(tab, (width, height) => {
@@ -184,50 +182,19 @@ fn faults_of_the_card(tab: BrowserTab, commands: [Str]) -> List<Text> {
   })
 }
 
-type Ending = too_fast | too_tilted | out_of_steam | boiled_over | served
-
-fn reach(ending: Ending) -> BrowserTab {
-  tab = open_at(568, 270)
-  tab.click("Play")
-  tab.click(if ending is :out_of_steam | :served { "Show me" } else { "Take off" })
-  match ending {
-    :too_fast => {
-      wait(2s)
-      crash(tab)
-    }
-    :too_tilted => {
-      wait(3s)
-      tab.key_down("left")
-      hold(tab, ["right"], 300ms)
-      wait(2s)
-      expect tab.is_visible("Upside-down cake")
-    }
-    :out_of_steam => strand(tab)
-    :boiled_over => {
-      tab.set_frame_rate(20)
-      fly(tab, to_the_guests_angry)
-      expect tab.is_visible("The chef boils over!")
-    }
-    :served => {
-      wait(23100ms)
-      tab.press("left")
-      wait(1s)
-      expect tab.is_visible("Dinner is served!")
-    }
-  }
-
-  tab
-}
-
 test "on any screen, the card after a flight is whole, and keeps off the pads, Retry and Pause" {
   set_time_limit(300s)
-  tab = reach(Ending.all[each(0..5)])
+  tab = open_phone(568, 270)
+  bring_up(
+    tab,
+    each(Card.too_fast, Card.too_tilted, Card.out_of_steam, Card.boiled_over, Card.served),
+  )
   expect faults_of_the_card(tab, ["[aria-label=Retry]", "[aria-label=Pause]"]) == []
 }
 
 test "on any screen, a demonstration's advice, Stop and last card are whole, and keep off the pads" {
   set_time_limit(120s)
-  tab = open_at(1280, 800)
+  tab = open_phone(1280, 800)
   tab.click("Play")
   tab.click("Show me")
   wait(2s)
@@ -240,8 +207,9 @@ test "on any screen, a demonstration's advice, Stop and last card are whole, and
   expect tab.is_visible("My turn") and faults_of_the_card(tab, ["[aria-label=Stop]"]) == []
 }
 
-fn plan_at(width: Int, height: Int, level: Level) -> BrowserTab {
-  tab = open_at(width, height)
+// That kitchen's planner on a touch screen, once the camera has drawn back.
+fn show_whole_tower(level: Level, width: Int, height: Int) -> BrowserTab {
+  tab = open_phone(width, height)
   enter(tab, level)
   wait(2s)
   tab
@@ -250,7 +218,7 @@ fn plan_at(width: Int, height: Int, level: Level) -> BrowserTab {
 test "on a phone, a finger steps through the hotel's eight legs, and nothing has to scroll" {
   set_time_limit(120s)
   (width, height) = each((390, 664), (320, 480), (568, 270))
-  tab = plan_at(width, height, :hotel)
+  tab = show_whole_tower(:hotel, width, height)
   button = tab.bounding_box("Next leg")
   for leg in 1..=8 {
     expect is_in_the_panel(tab, ".stepper")
@@ -278,7 +246,7 @@ fn is_in_the_panel(tab: BrowserTab, part: Str) -> Bool {
 
 test "on any screen, the leg's name and buttons are whole, and keep off the tower" {
   set_time_limit(120s)
-  tab = plan_at(1280, 800, :hotel)
+  tab = show_whole_tower(:hotel, 1280, 800)
   tab.click("Test my plan")
   parts = [
     ".stage",

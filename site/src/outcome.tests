@@ -1,6 +1,6 @@
-import test_tabs { BrowserTab, css, wait }
+import test_tabs { BrowserTab, css, open_tab, wait }
 import ./helpers {
-  Pose, Silence, card_title, chef_pose, fly, hold, psi_shown, saved_shown, start_flying,
+  Pose, Silence, bring_up, card_title, chef_pose, fly, hold, psi_shown, saved_shown, start_flying,
   starting_pose, time_shown, to_the_cake, to_the_guests_angry,
 }
 import ./routes
@@ -8,8 +8,8 @@ import ./sound { Speaker }
 
 with test_tabs, Speaker = Silence {}
 
-// From the cake's mat, this hits the dining room's floor from below and falls all the way back.
-fn crash(tab: BrowserTab) {
+// He hits the dining room's floor from below, and falls all the way back.
+fn crash_from_the_cake(tab: BrowserTab) {
   hold(tab, ["left", "right"], 2500ms)
   wait(1700ms)
   expect tab.count(css(".crash-warning")) == 1
@@ -21,7 +21,7 @@ test "after a crash, a retry puts him back on his last landing with the cake sti
   tab = start_flying()
   fly(tab, to_the_cake)
   (pose, psi) = (chef_pose(tab), psi_shown(tab))
-  crash(tab)
+  crash_from_the_cake(tab)
   expect card_title(tab) == "Flat as a crêpe" and not tab.is_visible("Back to last repair")
   expect tab.count(css(".beam")) == 0
   tab.press("enter")
@@ -33,13 +33,8 @@ test "after a crash, a retry puts him back on his last landing with the cake sti
 }
 
 test "a crash on his head before any landing can be retried from the start" {
-  tab = start_flying()
-  wait(3s)
-  tab.key_down("left")
-  hold(tab, ["right"], 300ms)
-  wait(2s)
-  tab.key_up("left")
-  expect card_title(tab) == "Upside-down cake"
+  tab = open_tab("/")
+  bring_up(tab, :too_tilted)
   tab.press("r")
   expect card_title(tab) == "" and psi_shown(tab) == 0
   expect chef_pose(tab) == starting_pose
@@ -83,7 +78,7 @@ test "starting over brings every mistake back, and empties the boiler" {
   set_time_limit(120s)
   tab = start_flying()
   fly(tab, to_the_cake)
-  crash(tab)
+  crash_from_the_cake(tab)
   tab.click("Start over")
   tab.click("Take off")
   expect psi_shown(tab) == 0

@@ -2,35 +2,21 @@ import test_tabs { BrowserTab, css, wait }
 import ./controls { Side }
 import ./helpers {
   Silence, card_title, chef_pose, open_ears_after_a_frame, start_flying, start_planning,
+  take_off_on_a_phone,
 }
 import ./sound { Speaker }
 
 with test_tabs, Speaker = Silence {}
 
-// A phone's screen, with the clock running and 36 psi in the boiler.
-fn start_on_a_phone() -> BrowserTab {
-  tab = test_tabs.open_blank_tab()
-  tab.add_touch_screen()
-  tab.resize(360, 640)
-  tab.visit("/")
-  tab.tap("Play")
-  tab.tap("Take off")
-  wait(2s)
-  tab
-}
-
 fn pressed_pads(tab: BrowserTab) -> List<Text> { tab.texts(css(".pad[aria-pressed=true] span")) }
 
 test "two thumbs lift him off, and each ear shuts when its own thumb is lifted" {
   set_time_limit(120s)
-  (first, second) = each(("Left ear", "Right ear"), ("Right ear", "Left ear"))
-  (first_ear, second_ear) = if first == "Left ear" {
-    (Side.left, Side.right)
-  } else {
-    (Side.right, Side.left)
-  }
-
-  tab = start_on_a_phone()
+  (first, first_ear, second, second_ear) = each(
+    ("Left ear", Side.left, "Right ear", Side.right),
+    ("Right ear", Side.right, "Left ear", Side.left),
+  )
+  tab = take_off_on_a_phone(360, 640, is_animated: true)
   tab.finger_down(first, 30, 30, finger: 1)
   expect open_ears_after_a_frame(tab) == [first_ear] and chef_pose(tab).y == 36.0
   tab.finger_down(second, 30, 30, finger: 2)
@@ -51,7 +37,7 @@ test "two thumbs lift him off, and each ear shuts when its own thumb is lifted" 
 
 test "thumbs that slide off their pads keep the ears open until they're lifted" {
   set_time_limit(120s)
-  tab = start_on_a_phone()
+  tab = take_off_on_a_phone(360, 640, is_animated: true)
   tab.finger_down("Left ear", 30, 30, finger: 1)
   tab.finger_down("Right ear", 30, 30, finger: 2)
   tab.finger_move("Left ear", 30, -200, finger: 1)
@@ -65,7 +51,7 @@ test "thumbs that slide off their pads keep the ears open until they're lifted" 
 
 test "two fingers on one pad open one ear, until both are lifted" {
   set_time_limit(120s)
-  tab = start_on_a_phone()
+  tab = take_off_on_a_phone(360, 640, is_animated: true)
   tab.finger_down("Left ear", 30, 30, finger: 1)
   tab.finger_down("Left ear", 90, 30, finger: 2)
   expect open_ears_after_a_frame(tab) == [:left]
@@ -77,7 +63,7 @@ test "two fingers on one pad open one ear, until both are lifted" {
 
 test "when the phone takes the touches away, both ears shut" {
   set_time_limit(120s)
-  tab = start_on_a_phone()
+  tab = take_off_on_a_phone(360, 640, is_animated: true)
   tab.finger_down("Left ear", 30, 30, finger: 1)
   tab.finger_down("Right ear", 30, 30, finger: 2)
   expect open_ears_after_a_frame(tab) == [:left, :right]
@@ -87,7 +73,7 @@ test "when the phone takes the touches away, both ears shut" {
 
 test "a crash that's flown with thumbs can be retried with one, however the phone is held" {
   set_time_limit(120s)
-  tab = start_on_a_phone()
+  tab = take_off_on_a_phone(360, 640, is_animated: true)
   (width, height) = each((360, 640), (640, 360))
   tab.resize(width, height)
   tab.set_frame_rate(10)

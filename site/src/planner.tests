@@ -1,7 +1,7 @@
 import test_tabs { BrowserTab, css, open_tab, wait }
 import ./helpers {
-  Silence, chef_pose, dishes_with, fly, hold, open_ears, psi_shown, start_flying, start_planning,
-  ticket_names, time_shown, to_the_cake,
+  Silence, chef_pose, dishes_with, enter, fly, hold, open_ears, psi_shown, start_flying,
+  start_planning, ticket_names, time_shown, to_the_cake,
 }
 import ./kitchen { Dish }
 import ./levels { Level }
@@ -67,7 +67,7 @@ test "every ticket shows its own dish's light, to a pointer or the keyboard, unt
   every_light = Dish.all.filter(it => dishes.has(it))
   tab = open_tab("/")
   tab.set_frame_rate(10)
-  tab.click(css(".kitchens li:nth-child({Int(level) + 1}) button"))
+  enter(tab, level)
   for dish in dishes {
     tab.hover(css(".name", text: dish.ruined_name))
     expect dishes_with(tab, ".refueling") == [dish]

@@ -2,34 +2,35 @@
 import test_tabs { BrowserTab, css, open_tab, wait }
 import ./helpers {
   Silence, advice_shown, chef_facing, chef_pose, enter, flight_readings, fly, hold, leg_name,
-  move_to_top, open_at, psi_shown, saved_and_time, start_planning, starting_pose, ticket_dishes,
-  ticket_names, verdict_shown,
+  move_to_top, plan_on_a_phone, psi_shown, saved_and_time, start_planning, starting_pose,
+  take_over_at_the_last_moment, ticket_dishes, ticket_names, verdict_shown,
 }
 import ./routes
 import ./sound { Speaker }
 
 with test_tabs, Speaker = Silence {}
 
-fn watch_bistro(time: Duration) -> BrowserTab {
+fn start_watching() -> BrowserTab {
   tab = start_planning()
   tab.click("Show me")
-  wait(time)
   tab
 }
 
-fn commands(tab: BrowserTab) -> List<Str> {
+fn commands_shown(tab: BrowserTab) -> List<Str> {
   ["Stop", "Retry", "Pause"].filter(it => tab.is_visible(it))
 }
 
 // From 0:02 in the Bistro, `press` holds his right ear open for a second.
 fn expect_to_turn_his_back(tab: BrowserTab, press: fn()) {
-  expect chef_pose(tab) == starting_pose and psi_shown(tab) == 36 and commands(tab) == ["Stop"]
+  expect chef_pose(tab) == starting_pose
+    and psi_shown(tab) == 36
+    and commands_shown(tab) == ["Stop"]
   press()
   expect chef_facing(tab) == "left" and psi_shown(tab) == 28
   wait(10s)
   expect chef_pose(tab) == starting_pose and psi_shown(tab) == 28
   expect saved_and_time(tab) == ["0 of 2", "0:13.0"] and tab.count(css(".station.ruined")) == 2
-  expect commands(tab) == ["Retry", "Pause"]
+  expect commands_shown(tab) == ["Retry", "Pause"]
 }
 
 test "the press that takes over opens its ear, and the autopilot presses nothing more" {
@@ -44,15 +45,8 @@ test "the press that takes over opens its ear, and the autopilot presses nothing
 
 test "on a phone, a thumb takes over, and holds its ear open until it's lifted" {
   set_time_limit(120s)
-  tab = test_tabs.open_blank_tab()
-  tab.add_touch_screen()
-  tab.resize(390, 664)
-  tab.visit("/")
+  tab = plan_on_a_phone(390, 664, is_animated: true)
   tab.set_frame_rate(10)
-  tab.tap("Play")
-
-  // Show me comes up where Play was, so a tap at once would be ignored as a double press.
-  wait(1s)
   tab.tap("Show me")
   wait(2s)
   expect_to_turn_his_back(tab, () => {
@@ -63,18 +57,20 @@ test "on a phone, a thumb takes over, and holds its ear open until it's lifted" 
 }
 
 test "the advice invites a takeover until there has been one" {
-  tab = watch_bistro(1s)
+  tab = start_watching()
+  wait(1s)
   expect advice_shown(tab)
     == "The autopilot has the same two keys as you. Press either one to take over."
   tab.right_click("Left ear")
-  expect commands(tab) == ["Stop"]
+  expect commands_shown(tab) == ["Stop"]
   tab.click("Left ear")
   expect advice_shown(tab) == "Fallen cake! Let him glare, and the pressure builds."
 }
 
 test "taken over in mid-air, he carries on, and Retry goes back to the autopilot's landing" {
   set_time_limit(120s)
-  tab = watch_bistro(11s)
+  tab = start_watching()
+  wait(11s)
   before = flight_readings(tab)
 
   // He has 70.4 psi, which the gauge rounds up.
@@ -141,11 +137,11 @@ test "a key that was already down doesn't take over, until it's pressed again" {
 
   tab.press("r")
   tab.press("p")
-  expect saved_and_time(tab) == ["1 of 2", "0:08.9"] and commands(tab) == ["Stop"]
+  expect saved_and_time(tab) == ["1 of 2", "0:08.9"] and commands_shown(tab) == ["Stop"]
   tab.key_up("d")
-  expect commands(tab) == ["Stop"]
+  expect commands_shown(tab) == ["Stop"]
   tab.key_down("d")
-  expect commands(tab) == ["Retry", "Pause"]
+  expect commands_shown(tab) == ["Retry", "Pause"]
 }
 
 test "the flight behind the title can't be taken over" {
@@ -153,7 +149,9 @@ test "the flight behind the title can't be taken over" {
   tab = open_tab("/")
   tab.press("left")
   hold(tab, ["right"], 9s)
-  expect tab.is_visible("Play") and commands(tab) == [] and tab.count(css(".station.ruined")) == 1
+  expect tab.is_visible("Play")
+    and commands_shown(tab) == []
+    and tab.count(css(".station.ruined")) == 1
 }
 
 test "a demonstration that has ended can't be taken over, and the verdict outlasts it" {
@@ -188,8 +186,8 @@ test "a tap in the planner isn't kept for a takeover, and one at 0:00 can be sta
 
 test "a flight that's taken over earns no stars, even after a pause, and the next one does" {
   set_time_limit(120s)
-  tab = watch_bistro(23100ms)
-  tab.press("left")
+  tab = start_watching()
+  take_over_at_the_last_moment(tab)
   if each(false, true) {
     tab.press("p")
     tab.click("Resume")
@@ -205,17 +203,10 @@ test "a flight that's taken over earns no stars, even after a pause, and the nex
   expect tab.count(css(".awards .won")) == 3 and tab.stored(:local, "chef-records") is not none
 }
 
-fn plan_on_a_small_phone() -> BrowserTab {
-  tab = open_at(360, 560)
-  tab.set_frame_rate(20)
-  tab.tap("Play")
-  wait(1s)
-  tab
-}
-
 test "a double tap on Show me leaves the demonstration to play" {
   set_time_limit(120s)
-  tab = plan_on_a_small_phone()
+  tab = plan_on_a_phone(360, 560)
+  tab.set_frame_rate(20)
   button = tab.bounding_box("Show me")
   tab.tap("Show me")
   wait(150ms)
@@ -225,19 +216,20 @@ test "a double tap on Show me leaves the demonstration to play" {
   (x, y) = (button.x + button.width / 2.0 - pad.x, button.y + button.height / 2.0 - pad.y)
   tab.finger_down("Right ear", x, y)
   tab.finger_up()
-  expect commands(tab) == ["Stop"]
+  expect commands_shown(tab) == ["Stop"]
   wait(8750ms)
-  expect saved_and_time(tab) == ["1 of 2", "0:08.9"] and commands(tab) == ["Stop"]
+  expect saved_and_time(tab) == ["1 of 2", "0:08.9"] and commands_shown(tab) == ["Stop"]
 }
 
 test "a pad takes over at 0:01, and a key at 0:00.1" {
   set_time_limit(120s)
   is_key = each(false, true)
-  tab = plan_on_a_small_phone()
+  tab = plan_on_a_phone(360, 560)
+  tab.set_frame_rate(20)
   tab.tap("Show me")
   wait(if is_key { 100ms } else { 1s })
   if is_key { tab.press("right") } else { tab.tap("Right ear") }
-  expect commands(tab) == ["Retry", "Pause"]
+  expect commands_shown(tab) == ["Retry", "Pause"]
 }
 
 test "a press on a pad in any demonstration's first half second never takes over, and the next does" {
@@ -253,7 +245,7 @@ test "a press on a pad in any demonstration's first half second never takes over
   tab.pointer_down()
   wait(1s)
   tab.pointer_up()
-  expect (commands(tab) == ["Stop"]) == is_early
+  expect (commands_shown(tab) == ["Stop"]) == is_early
   tab.click(pad)
-  expect commands(tab) == ["Retry", "Pause"]
+  expect commands_shown(tab) == ["Retry", "Pause"]
 }

@@ -1,8 +1,8 @@
 // Tapping a button while other fingers are on the screen.
 import test_tabs { BrowserTab, css, wait }
 import ./helpers {
-  Silence, chef_pose, open_at, open_ears_after_a_frame, retry_count, start_at, starting_pose,
-  strand, time_shown,
+  Card, Silence, bring_up, chef_pose, open_ears_after_a_frame, open_phone, retry_count,
+  starting_pose, take_off_on_a_phone, time_shown,
 }
 import ./sound { Speaker }
 
@@ -15,7 +15,7 @@ fn tap_with_second_finger(tab: BrowserTab, button: Str) {
 
 test "Pause takes a tap while the other thumb is on a pad" {
   set_time_limit(120s)
-  tab = start_at(390, 664)
+  tab = take_off_on_a_phone(390, 664)
   tab.finger_down("Left ear", 30, 30)
   tap_with_second_finger(tab, "Pause")
   expect tab.is_visible("Resume")
@@ -28,7 +28,7 @@ test "Pause takes a tap while the other thumb is on a pad" {
 test "a thumb retries once while the other is on a pad, and that ear stays open" {
   set_time_limit(120s)
   (button, climb, fall) = each(("Retry last landing", 1500ms, 3s), ("Retry", 800ms, 0s))
-  tab = start_at(390, 664)
+  tab = take_off_on_a_phone(390, 664)
   tab.finger_down("Left ear", 30, 30)
   tab.finger_down("Right ear", 30, 30, finger: 2)
   wait(climb)
@@ -44,7 +44,7 @@ test "a thumb retries once while the other is on a pad, and that ear stays open"
 // What the first finger does while the second taps.
 type Grip = off_the_screen | on_a_pad | on_the_kitchen | lifted_in_mid_tap | put_down_in_mid_tap
 
-fn tap_with(tab: BrowserTab, grip: Grip, button: Str) {
+fn tap_with_grip(tab: BrowserTab, grip: Grip, button: Str) {
   if grip is :on_a_pad | :lifted_in_mid_tap { tab.finger_down("Left ear", 30, 30) }
   if grip == :on_the_kitchen { tab.finger_down(css(".stage"), 4, 4) }
   tab.finger_down(button, 20, 20, finger: 2)
@@ -56,9 +56,9 @@ fn tap_with(tab: BrowserTab, grip: Grip, button: Str) {
 
 test "each tap acts once, whatever the other finger did in it or in the tap before" {
   set_time_limit(120s)
-  tab = start_at(390, 664)
+  tab = take_off_on_a_phone(390, 664)
   for earlier_taps, grip in Grip.all.flat_map(it => [it, it, Grip.off_the_screen]) {
-    tap_with(tab, grip, "Retry")
+    tap_with_grip(tab, grip, "Retry")
     expect retry_count(tab) == earlier_taps + 1
   }
 }
@@ -66,7 +66,7 @@ test "each tap acts once, whatever the other finger did in it or in the tap befo
 test "a finger that slides onto a button or off it doesn't press it" {
   set_time_limit(120s)
   (from, to) = each(("Right ear", "Retry"), ("Retry", "Right ear"), ("Retry", "Pause"))
-  tab = start_at(390, 664)
+  tab = take_off_on_a_phone(390, 664)
   if each(false, true) { tab.finger_down("Left ear", 30, 30) }
   tab.finger_down(from, 20, 20, finger: 2)
   tab.finger_move(to, 20, 20, finger: 2)
@@ -74,39 +74,28 @@ test "a finger that slides onto a button or off it doesn't press it" {
   expect retry_count(tab) == 0 and tab.is_visible("Pause")
 }
 
-// Between them, these have every kind of card, and every button that's shown beside the pads.
-table Scene | buttons: Int {
-  watching  | 1
-  watched   | 2
-  stranded  | 5
-  served    | 4
-}
-
-fn stage(scene: Scene) -> BrowserTab {
-  tab = open_at(390, 664)
-  for name in ["Play", "Show me"] { tab.click(name) }
-  match scene {
-    :watching => wait(1s)
-    :watched => wait(24s)
-    :stranded => strand(tab)
-    :served => {
-      wait(23100ms)
-      tab.press("left")
-      wait(1s)
-    }
-  }
-
-  tab
-}
-
 test "every button beside the pads does what it does for a lone tap, with another finger down" {
   set_time_limit(120s)
-  scene = Scene.all[each(0..4)]
-  index = each(0..scene.buttons)
+
+  // Between them, these have every kind of card, and every button that's shown beside the pads.
+  (card, button_count) = each(
+    (none, 1),
+    (some(Card.demonstration_over), 2),
+    (some(Card.out_of_steam), 5),
+    (some(Card.served), 4),
+  )
+  index = each(0..button_count)
   var outcomes = List<Text>()
   for grip in [Grip.off_the_screen, Grip.on_the_kitchen] {
-    tab = stage(scene)
-    expect tab.count(css("button:not(.pad)")) == scene.buttons
+    tab = open_phone(390, 664)
+    if card is some(shown) {
+      bring_up(tab, shown)
+    } else {
+      for name in ["Play", "Show me"] { tab.click(name) }
+      wait(1s)
+    }
+
+    expect tab.count(css("button:not(.pad)")) == button_count
     commands = tab.count(css(".commands button"))
     button = if index < commands {
       css(".commands button:nth-child({index + 1})")
@@ -115,7 +104,7 @@ test "every button beside the pads does what it does for a lone tap, with anothe
     }
 
     before = tab.screen()
-    tap_with(tab, grip, button)
+    tap_with_grip(tab, grip, button)
     outcomes.push(tab.screen())
     expect outcomes.last() != before
     tab.close()

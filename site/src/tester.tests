@@ -93,8 +93,8 @@ test "the page's own autopilot gives the hotel's verdicts" {
   expect verdict_shown(tab) == "The autopilot served dinner."
 }
 
-// Watches to the end, and gives the dishes in the order that they were seen to be saved.
-fn watch(tab: BrowserTab, button: Str) -> List<Dish> {
+// Gives the dishes in the order that they were seen to be saved.
+fn watch_to_the_end(tab: BrowserTab, button: Str) -> List<Dish> {
   tab.click(button)
   var order = List<Dish>()
   while not tab.is_visible("My turn") {
@@ -117,10 +117,10 @@ test "a plan that has passed can be watched, which wins nothing and leaves it as
   tab.store(:local, "chef-plan-patisserie", json.encode(order))
   enter(tab, :patisserie)
   tab.click("Test my plan")
-  expect watch(tab, "Watch my plan") == order
+  expect watch_to_the_end(tab, "Watch my plan") == order
   expect tab.count(css(".station.ruined")) == 3 and ticket_dishes(tab) == order
   expect tab.is_visible("Watch my plan") and tab.stored(:local, "chef-records") is none
-  expect watch(tab, "Show me") == [:souffle, :cake, :sauce]
+  expect watch_to_the_end(tab, "Show me") == [:souffle, :cake, :sauce]
   tab.click("Take off")
   expect saved_and_time(tab) == ["0 of 3", "0:00.0"]
 }

@@ -13,7 +13,7 @@ const no_stars: List<Text> = ["☆☆☆", "☆☆☆", "☆☆☆", "☆☆☆"
 test "any kitchen can be chosen, and has its own tickets" {
   tab = open_tab("/")
   expect tab.texts(css(".detail")) == ["2 dishes", "4 dishes", "3 dishes", "6 dishes", "7 dishes"]
-  tab.click(css(".kitchens li:nth-child(3) button"))
+  enter(tab, :patisserie)
   expect tab.is_visible("Kitchen 3 · par 1:15")
   expect ticket_names(tab) == ["Burning sauce", "Fallen cake", "Sunken soufflé"]
   expect tab.count(css(".station.ruined")) == 3 and tab.count(css("[data-material=glass]")) == 1
