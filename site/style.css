@@ -1,4 +1,5 @@
 @import "stet/look";
+@import "./layouts.css";
 
 @palette { color: #c8362b; gray: warm }
 
@@ -11,9 +12,6 @@
   --butter: #ffc94d;
   --refuel: #0b6bff;
   --night: #1b1b3a;
-  --pad-height: clamp(68px, 100vh - 240px, 104px);
-  --pad-margin: 20px;
-  --above-pads: calc(var(--pad-margin) + var(--pad-height) + 10px);
   --font-size: 1rem;
   --font-heading: "Iowan Old Style", "Palatino Linotype", Palatino, Georgia, serif;
 }
@@ -33,9 +31,7 @@ main {
 /* Otherwise a tap beside another finger could be taken for the start of a pinch. */
 .flying button, .watching button { touch-action: none }
 
-/* The picture spills out of this box to fill the window. The box says where the tower goes. */
-.stage { position: absolute; inset: 0 210px; transition: inset 400ms }
-.title .stage, .planning .stage { inset: 0 max(480px, 50vw - 140px) 0 max(0px, 50vw - 620px) }
+.stage { position: absolute; transition: inset 400ms }
 .stage > svg { display: block; width: 100%; height: 100%; overflow: visible }
 
 /* Everything that he can touch has this outline, and the decorations don't. */
@@ -62,33 +58,6 @@ h2 { font: italic 700 1.9rem / 1.1 var(--font-heading); color: var(--tomato) }
 .blunder { --tone: #ffab57 }
 .disaster { --tone: #ff7566 }
 .done { --tone: #8fdca9 }
-
-@media (max-height: 400px) {
-  :root { --pad-margin: 12px }
-}
-
-@media (orientation: portrait) {
-  :root { --pad-height: 92px; --pad-margin: 16px }
-  .stage { inset: 84px 0 150px }
-  .title .stage { inset: 0 0 62% }
-  .planning .stage { inset: 0 0 calc(50% + 8px) }
-  .paper { padding: 14px; gap: 10px }
-  h2 { font-size: 1.5rem }
-}
-
-@media (orientation: portrait) and (max-height: 479px) {
-  :root { --pad-height: 68px; --pad-margin: 12px }
-  .stage { bottom: 134px }
-}
-
-/* A small wide window has room for one narrow column of instruments, and no map. */
-@media (orientation: landscape) and (max-width: 567px) {
-  :root { --pad-height: 68px; --pad-margin: 12px }
-  .stage { inset: 40px 4px 76px 140px }
-  .title .stage, .planning .stage { inset: 0 calc(70% + 12px) 0 4px }
-  .paper { padding: 14px; gap: 10px }
-  h2 { font-size: 1.5rem }
-}
 
 @media (prefers-reduced-motion: reduce) {
   *, ::before, ::after { animation: none !important; transition: none !important }

@@ -27,21 +27,10 @@
 .pin circle { fill: var(--tone) }
 .pin text { font: 800 19px var(--font-sans); fill: var(--ink); text-anchor: middle }
 
-.minimap {
-  position: absolute;
-  top: 20px;
-  right: 20px;
-  width: 170px;
-  max-height: calc(100% - 170px);
-  border-radius: 8px;
-}
+.minimap { position: absolute; border-radius: 8px }
 
 .brick { fill: #a8503c }
 .counter { fill: #2f6f73 }
 .glass { fill: #5fb9d6 }
 .laundry { fill: #a9c6e8 }
 .you { fill: #fff; stroke: var(--ink); stroke-width: 16 }
-
-@media (orientation: portrait), (max-width: 567px) {
-  .minimap { display: none }
-}

@@ -1,14 +1,4 @@
-.title-card {
-  position: absolute;
-  top: 50%;
-  right: max(24px, 50vw - 600px);
-  width: 440px;
-  max-height: calc(100% - 24px);
-  overflow: auto;
-  padding: 24px;
-  gap: 14px;
-  translate: 0 -50%;
-}
+.title-card { position: absolute; overflow: auto; padding: 24px; gap: 14px }
 
 header { display: flex; align-items: center; justify-content: center; gap: 8px }
 header svg { flex: none; width: 116px; overflow: visible }
@@ -46,20 +36,3 @@ li { margin: 0 }
 .kitchens b { flex: 1; font: italic 700 1.15rem var(--font-heading); text-align: start }
 .detail { color: #6b5a5e; font-variant-numeric: tabular-nums }
 .stars { color: #b9770a; font-size: 1.2rem }
-
-@media (orientation: portrait) {
-  .title-card { inset: auto 8px 8px; width: auto; max-height: 62%; padding: 14px; gap: 10px; translate: none }
-}
-
-@media (orientation: landscape) and (max-width: 567px) {
-  .title-card { right: 8px; width: 70%; padding: 14px; gap: 10px }
-}
-
-@media (orientation: portrait), (max-width: 567px) {
-  p { font-size: 0.9rem }
-}
-
-@media (orientation: portrait), (max-width: 567px), (max-height: 500px) {
-  h1 { font-size: 2.3rem }
-  header svg { width: 68px }
-}
