@@ -180,7 +180,7 @@ fn strand_after_the_cake(tab: BrowserTab) {
   hold(tab, ["left", "right"], 200ms)
   wait(1s)
   hold(tab, ["left"], 13s)
-  expect tab.is_visible("Back to last repair")
+  expect saved_shown(tab) == "1 of 2" and tab.is_visible("Back to last repair")
 }
 
 // Empty if there's no such element.

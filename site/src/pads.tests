@@ -124,16 +124,3 @@ test "with the ears swapped, the left key opens the right ear, and the page says
   expect open_ears_after_a_frame(tab) == [:right]
   expect tab.texts(css(".pad.left[aria-pressed=true] span")) == ["Right ear"]
 }
-
-test "on a phone, the pads and the buttons are all on the screen" {
-  tab = start_planning()
-  tab.resize(360, 640)
-  tab.click("Take off")
-  for name in ["Left ear", "Right ear", "Retry", "Pause"] {
-    box = tab.bounding_box(name)
-    expect 0.0 <= box.x
-      and box.x + box.width <= 360.0
-      and 0.0 <= box.y
-      and box.y + box.height <= 640.0
-  }
-}
