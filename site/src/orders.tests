@@ -2,6 +2,7 @@
 // autopilot may refuel at any perches that it can reach. A better pilot might win more orders.
 // This gives README.md's counts, and scout.stet is checked against it, so keep the two apart.
 import ./boiler { Ears, Pressure }
+import ./directions
 import ./flight { Body, Facing }
 import ./geometry { Point }
 import ./kitchen { Dish }
@@ -9,7 +10,7 @@ import ./levels { Level }
 import ./pilot { Pilot, Step }
 import ./routes
 import ./shift { Shift }
-import ./wayfinder { follow }
+import ./trip { follow }
 
 pub type Order = List<Dish>
 
@@ -52,15 +53,18 @@ fn is_worth_a_visit(shift: Shift, spot: Point) -> Bool {
 
 type Search {
   perches: List<Point>,
+  dining_room: Int,
   ways: List<List<List<Step>>>,
   known_hops: Map<(Situation, Int), Stop?> = Map(),
   known_wins: Map<Situation, List<Order>> = Map(),
 }
 
 pub fn winning_orders(level: Level) -> List<Order> {
-  perches = wayfinder.perches(level)
-  ways = perches.map(from => perches.map(to => wayfinder.way(level.kitchen(), from, to)))
-  var search = Search { perches, ways }
+  perches = directions.perches(level)
+  ways = perches.map(from => perches.map(to => directions.between(level.kitchen(), from, to)))
+  dining_room =
+    perches.find_where(it => it.y == level.kitchen().dining_room.y) else panic("no perch")
+  var search = Search { perches, dining_room, ways }
   search.wins_from(Stop { perch: 0, shift: Shift(level.kitchen()) })
 }
 
@@ -111,18 +115,18 @@ fn Search.hop(edit self, from: Stop, perch: Int) -> Stop? {
   if @known_hops.get(key) is some(known) { return known }
 
   var shift = copy from.shift
-  trip = follow(edit shift, @ways[from.perch][perch])
+  ending = follow(edit shift, @ways[from.perch][perch])
 
   // An order mustn't count as lost just because the autopilot flew it badly.
-  expect trip != :went_astray
-  stop: Stop? = if trip == :arrived { Stop { perch, shift } } else { none }
+  expect ending != :went_astray
+  stop: Stop? = if ending == :arrived { Stop { perch, shift } } else { none }
   @known_hops[key] = stop
   stop
 }
 
 // If he boils over, he goes back and lets off what he didn't need, as a player would.
 fn Search.can_serve(self, stop: Stop) -> Bool {
-  way = @ways[stop.perch][@perches.size - 1]
+  way = @ways[stop.perch][@dining_room]
   var shift = copy stop.shift
   expect follow(edit shift, way) != :went_astray
   if shift.stance == :boiled_over {

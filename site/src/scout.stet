@@ -1,6 +1,7 @@
 // Works out a route by which the autopilot saves the dishes in a given order, by flying copies of
 // the shift from one place to another.
 import ./boiler
+import ./directions
 import ./flight { Facing }
 import ./geometry { Point }
 import ./kitchen { Floor, Mistake }
@@ -8,20 +9,20 @@ import ./levels { Level }
 import ./pilot { Pilot, Step }
 import ./refueling
 import ./shift { Shift }
-import ./wayfinder
+import ./trip
 
 // He has flown `route`, and is standing at or near `perch`.
 data Stop { perch: Point, shift: Shift, route: List<Step> = [] }
 
 // He has to be standing. If it can't finish a leg, the route ends where that leg begins.
 pub fn find_route(level: Level, start: Shift, order: [Mistake]) -> List<Step> {
-  perches = wayfinder.perches(level)
+  perches = directions.perches(level)
   var stop = Stop { perch: start.body.feet(), shift: start }
   for goal in order {
     stop = stop.after_saving(goal, perches) else return stop.route
   }
 
-  stop.after_serving(perches[perches.size - 1])?.route else stop.route
+  stop.after_serving(directions.dining_room_perch(level))?.route else stop.route
 }
 
 // It goes by the perches that it knows, and tries the leg's other marks before it gives up.
@@ -66,9 +67,9 @@ fn Stop.refueled(self) -> Stop {
 }
 
 fn Stop.after_hop(self, perch: Point, first: List<Step> = []) -> Stop? {
-  steps = first + wayfinder.way(@shift.kitchen, @perch, perch)
+  steps = first + directions.between(@shift.kitchen, @perch, perch)
   var shift = copy @shift
-  if wayfinder.follow(edit shift, steps) != :arrived { return none }
+  if trip.follow(edit shift, steps) != :arrived { return none }
   Stop { perch, shift, route: @route + steps }
 }
 

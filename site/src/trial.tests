@@ -1,11 +1,12 @@
 import random
+import ./directions
 import ./geometry { Point }
 import ./helpers { to_the_cake }
 import ./kitchen { Dish, Kitchen }
 import ./orders { winning_orders }
 import ./plan
 import ./session { Session }
-import ./wayfinder { follow }
+import ./trip { follow }
 
 fn plan_of(level: Level, order: [Dish]) -> List<Mistake> {
   order.flat_map(dish => level.kitchen().mistakes.filter(it => it.dish == dish))
@@ -77,7 +78,7 @@ test "a pause is tried from the last landing, with the steam that he landed with
 
 test "either order passes in the bistro, from anywhere that he could refuel" {
   layout = Level.bistro.kitchen()
-  for start in wayfinder.standing_spots(layout) {
+  for start in directions.standing_spots(layout) {
     shift = Shift(Kitchen { ..layout, start })
     if not shift.could_refuel() or layout.mistakes.any(it => it.mat().has(start)) { continue }
     expect outcome_from(shift, :bistro, [:cake, :sauce]) == "served"
@@ -90,7 +91,7 @@ test "wherever he has landed, and whatever is left, there's a verdict on one of 
   level = Level.all[each(0..5)]
   layout = level.kitchen()
   var rng = random.new(14)
-  for start in wayfinder.standing_spots(layout) {
+  for start in directions.standing_spots(layout) {
     var tickets = copy layout.mistakes
     rng.shuffle(edit tickets)
     shift = Shift(Kitchen {

@@ -1,14 +1,8 @@
-// Finds a way round everything solid, for the plan's line, and for the autopilot to follow.
-import ./boiler
-import ./flight
+// Finds a line round everything solid. The planner draws it, and directions.stet has it flown.
 import ./geometry { Point, Rect }
 import ./kitchen { Kitchen }
-import ./levels { Level }
-import ./pilot { Pilot, Step }
-import ./routes
-import ./shift { Shift }
 
-// A way keeps this far from anything solid, and turns a little farther out.
+// A line keeps this far from anything solid, and turns a little farther out.
 const clearance = 50
 const turning_room = 75
 
@@ -16,8 +10,8 @@ const turning_room = 75
 // than this himself.
 const tight_clearance = 20
 
-// The autopilot turns a little short of each point, so a way stays this far above a floor.
-const headroom = 100
+// The autopilot turns a little short of each point, so a line stays this far above a floor.
+pub const headroom = 100
 
 fn grown(rect: Rect, margin: Int) -> Rect {
   Rect {
@@ -105,55 +99,4 @@ fn search(layout: Kitchen, start: Point, goal: Point, gap: Int) -> List<Point>? 
       trails.push(Trail { corners, end: next, length: trail.length + trail.end.distance_to(next) })
     }
   }
-}
-
-// The autopilot goes sideways faster than it climbs, so extra points keep it on a long line.
-fn along(from: Point, to: Point) -> List<Step> {
-  parts = (to.y - from.y).abs() / 250 + 1
-  List.filled_by(parts, i => {
-    Step.pass(
-      from.x + (to.x - from.x) * (i + 1) / parts,
-      from.y + (to.y - from.y) * (i + 1) / parts,
-    )
-  })
-}
-
-// The autopilot's steps from standing at `from` to standing at `to`.
-pub fn way(layout: Kitchen, from: Point, to: Point) -> List<Step> {
-  start = Point { ..from, y: from.y + headroom }
-  line = path(layout, start, Point { ..to, y: to.y + headroom })
-  var steps: List<Step> = [:pass(start.x, start.y)]
-  for i in 1..line.size { steps += along(line[i - 1], line[i]) }
-  steps + [Step.land(to.x, to.y)]
-}
-
-// The places where the autopilot lands: the start, each dish, and wherever the demonstration stops
-// to refuel. The dining room comes last.
-pub fn perches(level: Level) -> List<Point> {
-  layout = level.kitchen()
-  var spots: List<Point> = [layout.start] + layout.mistakes.map(it => it.place)
-  for step in routes.route(level) {
-    if step is :land(x, y) and not spots.any(it => it.y == y and (it.x - x).abs() < 50) {
-      spots.push(Point { x, y })
-    }
-  }
-
-  spots
-}
-
-pub type Trip = arrived | ran_dry | went_astray
-
-// Flies until the steps are done, the shift is over, or he's on the ground with no steam.
-pub fn follow(edit shift: Shift, steps: List<Step>) -> Trip {
-  var pilot = Pilot(steps), has_run_dry = false
-  for _ in 0..30 * flight.ticks_per_second {
-    if shift.stance is :crashed(_) { break }
-    ears = pilot.choose_ears(shift)
-    if pilot.is_finished() or shift.stance is :served | :boiled_over { return :arrived }
-    if shift.pressure < 2 * boiler.ear_flow { has_run_dry = true }
-    if shift.stance == :standing and shift.pressure == 0 { break }
-    _ = shift.tick(ears)
-  }
-
-  if has_run_dry { :ran_dry } else { :went_astray }
 }
