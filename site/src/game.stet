@@ -1,27 +1,20 @@
 // The game in progress, and the loop that runs it.
-import extra/sortable
 import ./boiler { Jets }
 import ./controls
 import ./flight { ticks_per_second }
 import ./frames { seconds_between }
-import ./kitchen { Dish, Mistake }
 import ./levels { Level }
 import ./pilot { Step }
+import ./planner_state
 import ./records
-import ./saved_plans
 import ./scores
 import ./session { Control, Session }
 import ./sound { Speaker }
 import ./soundtrack
 import ./steam { Steam }
-import ./walkthrough
 
 var session = Session()
 pub var steam = Steam()
-pub var plan: List<Mistake> = @session.shift.unfixed
-
-// The dish whose ticket is under the pointer, or has the keyboard's focus.
-pub var spotlight: Dish? = none
 
 pub live screen = @session.screen
 pub live is_assisted = @session.is_assisted
@@ -45,22 +38,15 @@ pub live result = records.result_of(@shift)
 
 pub fn open(chosen: Level) {
   @session.open(chosen)
-  @plan = saved_plans.recall(chosen)
-  walkthrough.forget_verdict()
-  clear_stage()
+  @steam = Steam()
+  planner_state.reset_for_kitchen(chosen)
 }
 
 // The plan is kept, since the player may only want to fly it better.
 pub fn start_over() {
   @session.open(@level)
-  walkthrough.forget_verdict()
-  clear_stage()
-}
-
-fn clear_stage() {
   @steam = Steam()
-  @spotlight = none
-  walkthrough.show_whole_plan()
+  planner_state.reset_for_flight()
 }
 
 pub fn show_title() {
@@ -71,12 +57,12 @@ pub fn show_title() {
 pub fn watch(route: List<Step>? = none) {
   Speaker.wake()
   @session.hand_to_pilot(:watching, route: route)
-  walkthrough.show_whole_plan()
+  planner_state.reset_for_demonstration()
 }
 
 pub fn stop_watching() {
   @session.stop_watching()
-  clear_stage()
+  @steam = Steam()
 }
 
 pub fn fly() {
@@ -92,26 +78,12 @@ pub fn take_over(control: Control) {
 
 fn begin_flying() {
   controls.forget_taps()
-  @spotlight = none
-  walkthrough.forget_verdict()
-  walkthrough.show_whole_plan()
+  planner_state.reset_for_flight()
 }
 
 pub fn pause() { @session.pause() }
 pub fn retry_landing() { @session.retry_landing() }
 pub fn return_to_repair() { @session.return_to_repair() }
-
-pub fn reorder_plan(move: sortable.Move<Dish>) {
-  move.apply(edit @plan, mistake => mistake.dish)
-  saved_plans.keep(@level, @plan)
-  walkthrough.forget_verdict()
-}
-
-pub fn spotlight_on(dish: Dish?) { @spotlight = dish }
-
-pub fn label_in_plan(mistake: Mistake, ruined: [Mistake]) -> Text {
-  if ruined.has(mistake) and @plan.find(mistake) is some(index) { "{index + 1}" } else { "✓" }
-}
 
 task pause_when_away {
   run while @screen == :flying and @shift.is_running()

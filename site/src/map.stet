@@ -3,6 +3,8 @@ import ./beam
 import ./game
 import ./geometry { Point }
 import ./kitchen { Mistake }
+import ./plan
+import ./planner_state
 import ./sight { Gaze }
 import ./walkthrough
 
@@ -11,7 +13,7 @@ import ./walkthrough
 pub view RefuelingSpots() {
   for mistake in walkthrough.ruined {
     eye = mistake.center()
-    if game.spotlight is some(dish) and dish != mistake.dish { continue }
+    if planner_state.spotlight is some(dish) and dish != mistake.dish { continue }
     <g class="refueling" data-dish={mistake.dish.name} transform="translate({eye.x} {-eye.y})">
       for x in [-1, 1] {
         gaze = Gaze { eye, direction: Point { x, y: 0 } }
@@ -63,7 +65,7 @@ pub view Pin(mistake: Mistake, scale: F64, height: F64) {
     transform="translate({mistake.place.x} {-F64(mistake.place.y) - height}) scale({scale})"
   >
     <circle class="inked" r="15"/>
-    <text y="6.5">{game.label_in_plan(mistake, walkthrough.ruined)}</text>
+    <text y="6.5">{plan.label(planner_state.order, mistake, walkthrough.ruined)}</text>
   </g>
 }
 
@@ -94,7 +96,7 @@ pub view Minimap() {
         height={block.rect.height()}
       />
     }
-    for mistake in game.plan { <Pin mistake={mistake} scale={3.6} height={58.0}/> }
+    for mistake in planner_state.order { <Pin mistake={mistake} scale={3.6} height={58.0}/> }
     <circle class="you" cx={game.gaze.eye.x} cy={-game.gaze.eye.y} r="32"/>
   </svg>
 }

@@ -31,9 +31,23 @@ pub data Leg { number: Int, ruined: List<Mistake> }
 // The last leg has no dish, and goes to the dining room.
 pub fn Leg.goal(self) -> Mistake? { @ruined.first() }
 
-pub fn Leg.name(self, plan: [Mistake]) -> Text {
-  place = @goal().map(it => it.dish.ruined_name.lower_ascii()) else "dining room"
-  "Leg {@number} of {plan.size + 1}: to the {place}"
+// Such as "3 of 5".
+pub fn Leg.place_in(self, plan: [Mistake]) -> Text { "{@number} of {plan.size + 1}" }
+
+// Such as "the burning sauce".
+pub fn Leg.destination(self) -> Text {
+  if @goal() is some(goal) {
+    "the {goal.dish.ruined_name.lower_ascii()}"
+  } else {
+    "the dining room"
+  }
+}
+
+pub fn Leg.name(self, plan: [Mistake]) -> Text { "Leg {@place_in(plan)}: to {@destination()}" }
+
+// What's written on a dish's ticket and on its pin.
+pub fn label(plan: [Mistake], mistake: Mistake, ruined: [Mistake]) -> Text {
+  if ruined.has(mistake) and plan.find(mistake) is some(index) { "{index + 1}" } else { "✓" }
 }
 
 // What's left of the plan, at this point in a shift.

@@ -5,6 +5,8 @@ import ./clock
 import ./dishes { DishPicture }
 import ./game
 import ./kitchen { Dish, Mistake }
+import ./plan
+import ./planner_state
 import ./restart { LeaveKitchen, StartOver }
 import ./saved
 import ./stepper { Stepper }
@@ -23,13 +25,13 @@ pub view Planner() {
     if @has_legs { <Stepper/> }
     <div class="tickets">
       <Sortable
-        items={game.plan}
+        items={planner_state.order}
         id={mistake => mistake.dish}
         name={mistake => mistake.dish.ruined_name}
         label="Order of repairs"
-        on.move={game.reorder_plan(value)}
-        on.focusin={game.spotlight_on(focused_dish())}
-        on.focusout={game.spotlight_on(none)}
+        on.move={planner_state.move_ticket(game.level, value)}
+        on.focusin={planner_state.spotlight_on(focused_dish())}
+        on.focusout={planner_state.spotlight_on(none)}
       >
         view row(mistake) { <Ticket mistake={mistake}/> }
       </Sortable>
@@ -67,11 +69,11 @@ view Ticket(mistake: Mistake) {
   <div
     class="ticket"
     data-dish={@dish.name}
-    on.pointerenter={game.spotlight_on(@dish)}
-    on.pointerleave={game.spotlight_on(none)}
+    on.pointerenter={planner_state.spotlight_on(@dish)}
+    on.pointerleave={planner_state.spotlight_on(none)}
   >
     <b class="order {@dish.severity.name}" class.done={not @is_ruined}>
-      {game.label_in_plan(mistake, game.unfixed)}
+      {plan.label(planner_state.order, mistake, game.unfixed)}
     </b>
     <svg viewBox="-56 -84 116 88" aria-hidden="true">
       <DishPicture dish={@dish} is_ruined={@is_ruined}/>

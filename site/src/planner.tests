@@ -157,3 +157,15 @@ test "a retry before the first tick can be resumed or started over, and then cos
   fly(tab, routes.route(:bistro))
   expect tab.count(css(".awards .won")) == 3
 }
+
+test "a dish's light isn't picked out any more once the planner has been left" {
+  (leave, come_back) = each(("Take off", "p"), ("Show me", "escape"))
+  tab = start_planning()
+  tab.focus(leave)
+  tab.hover(css(".name", text: "Burning sauce"))
+  expect dishes_with(tab, ".refueling") == [:sauce]
+  tab.press("enter")
+  tab.hover("Left ear")
+  tab.press(come_back)
+  expect dishes_with(tab, ".refueling") == [:cake, :sauce]
+}

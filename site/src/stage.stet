@@ -7,6 +7,7 @@ import ./frames { seconds_between }
 import ./game
 import ./glare { Beam, Glare }
 import ./map { Pin, PlanLine, RefuelingMarks, RefuelingSpots }
+import ./planner_state
 import ./scenery { BackWall, City }
 import ./station { Station }
 import ./walkthrough
@@ -51,7 +52,7 @@ pub view Stage() {
         scale = @camera.label_scale()
         <PlanLine scale={scale}/>
         <RefuelingMarks scale={scale}/>
-        for mistake in game.plan {
+        for mistake in planner_state.order {
           <Pin mistake={mistake} scale={scale} height={75.0 + 15.0 * scale}/>
         }
       } else if game.shift.is_running() {
