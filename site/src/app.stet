@@ -7,9 +7,9 @@ import ./pilot { Pilot }
 import ./planner { Planner }
 import ./records { Records }
 import ./restart
-import ./saved
 import ./saved_plans
-import ./scores
+import ./saved_records
+import ./saved_settings
 import ./session { Session }
 import ./sound { Speaker, WebAudio }
 import ./stage { Stage }
@@ -24,7 +24,7 @@ with Speaker = WebAudio {}
 // A result is only saved for a tick in which the player served dinner unassisted, so a
 // demonstration earns no stars, even if it's taken over. What's saved is that flight's result,
 // under that flight's kitchen.
-claim before scores.add_result(level, flown) {
+claim before saved_records.add_result(level, flown) {
   any Session.tick(ticked, _) returned :served {
     ticked.screen == :flying
       and not ticked.is_assisted
@@ -36,12 +36,12 @@ claim before scores.add_result(level, flown) {
 // A test only reads the player's shift, and all that comes back from it is a verdict.
 claim never uses Pilot.choose_ears except [Session.tick, trial.try_plan]
 
-claim never uses Records.add except [scores.add_result]
+claim never uses Records.add except [saved_records.add_result]
 
 claim never uses Storage.set except [
-  scores.add_result,
-  saved.set_sound,
-  saved.set_swapped,
+  saved_records.add_result,
+  saved_settings.set_sound,
+  saved_settings.set_swapped,
   saved_plans.keep,
 ]
 

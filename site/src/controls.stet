@@ -1,6 +1,6 @@
 // Which ears the player is holding open.
 import ./boiler { Ears }
-import ./saved
+import ./saved_settings
 
 pub type Side = left | right
 
@@ -29,28 +29,28 @@ var held_keys = Set<Text>()
 // The pad that each finger or mouse is pressing, by the pointer's id.
 var pointers = Map<Int, Side>()
 
-// The sides that have been pressed since the last tick. A tap can be over before the next frame.
-var taps = Set<Side>()
+// The sides that have been pressed since the last tick. A short press may be over by the next.
+var pending_presses = Set<Side>()
 
 // Call this once for each tick. Every press opens its ear for at least one.
 pub fn take_ears() -> Ears {
   ears = Ears { left: is_open(:left), right: is_open(:right) }
-  forget_taps()
+  forget_pending_presses()
   ears
 }
 
 fn is_open(ear: Side) -> Bool {
   side = other_if_swapped(ear)
-  is_held(side) or @taps.has(side)
+  is_held(side) or @pending_presses.has(side)
 }
 
-pub fn forget_taps() {
-  if not @taps.is_empty() { @taps = Set<Side>() }
+pub fn forget_pending_presses() {
+  if not @pending_presses.is_empty() { @pending_presses = Set<Side>() }
 }
 
 // The left ear pushes him to the right. Some players would rather press the way they want to go.
 pub fn other_if_swapped(side: Side) -> Side {
-  if not saved.settings.swaps_ears { return side }
+  if not saved_settings.current.swaps_ears { return side }
   if side == :left { :right } else { :left }
 }
 
@@ -64,8 +64,8 @@ pub fn is_ear_key(code: Str) -> Bool { side_of_key(code) is not none }
 pub fn is_new_press(event: KeyEvent) -> Bool { not event.repeat and not @held_keys.has(event.code) }
 
 pub fn press_key(code: Str) {
-  // A key that's held down repeats, which isn't another tap.
-  if not @held_keys.has(code) and side_of_key(code) is some(side) { @taps.add(side) }
+  // A key that's held down repeats, which isn't another press.
+  if not @held_keys.has(code) and side_of_key(code) is some(side) { @pending_presses.add(side) }
   @held_keys.add(code)
 }
 
@@ -73,7 +73,7 @@ pub fn release_key(code: Str) { @held_keys.swap_remove(code) }
 
 pub fn press_pad(pointer: Int, side: Side) {
   @pointers[pointer] = side
-  @taps.add(side)
+  @pending_presses.add(side)
 }
 
 pub fn release_pad(pointer: Int) { _ = @pointers.swap_remove(pointer) }

@@ -105,7 +105,7 @@ pub data Motion { body: Body, contact: Contact }
 
 // One tick of falling, drifting and hitting things. A landing is rounded to a whole unit, which can
 // stand him just off the end of a floor. So the spot that he took off from catches him too.
-pub fn Body.coast(self, blocks: [Block], take_off: Point? = none) -> Motion {
+pub fn Body.coast(self, blocks: [Block], take_off: Point) -> Motion {
   spec falling = @pulled()
   spec is_too_hard = falling.speed_y < -safe_speed or falling.lean.abs() > safe_lean
 
@@ -114,9 +114,8 @@ pub fn Body.coast(self, blocks: [Block], take_off: Point? = none) -> Motion {
   spec x = if obstacle(drifted, @y, blocks) is none { drifted } else { @x }
   spec y = @y + falling.speed_y * tick_seconds
   spec is_stopped = obstacle(x, y, blocks) is not none
-  spec is_back = take_off is some(spot)
-    and x.round().to_int_clamped() == spot.x
-    and y < F64(spot.y) + half_height <= @y
+  spec is_back =
+    x.round().to_int_clamped() == take_off.x and y < F64(take_off.y) + half_height <= @y
   spec meets_floor = if is_stopped { falling.speed_y < 0.0 } else { is_back }
 
   // Meeting a floor is a crash if he's too fast or too tilted, and otherwise it's a landing.
@@ -163,8 +162,7 @@ pub fn Body.coast(self, blocks: [Block], take_off: Point? = none) -> Motion {
 
   next_y = body.y + body.speed_y * tick_seconds
   match obstacle(body.x, next_y, blocks) {
-    none if take_off is some(spot) and body.comes_down_on(spot, next_y) =>
-      return body.touch_down(spot.y)
+    none if body.comes_down_on(take_off, next_y) => return body.touch_down(take_off.y)
     none => body.y = next_y
     some(rect) if body.speed_y < 0.0 => return body.touch_down(rect.top)
     some(_) => {

@@ -8,11 +8,14 @@ fn block(material: Material, left: Int, right: Int, bottom: Int, top: Int) -> Bl
 
 const ground: List<Block> = [block(:brick, -9000, 9000, -40, 0)]
 
+// Each of these flights is taken to have begun here, on the ground.
+const take_off = Point { x: 0, y: 0 }
+
 // Flies for that many ticks, or until he touches something.
 fn fly(start: Body, jets: Jets, ticks: Int, blocks: [Block]) -> Motion {
   var motion = Motion { body: start, contact: :clear }
   for _ in 0..ticks {
-    motion = motion.body.pushed_by(jets).coast(blocks)
+    motion = motion.body.pushed_by(jets).coast(blocks, take_off)
     if motion.contact != :clear { break }
   }
 
@@ -90,10 +93,13 @@ test "however he's flown, he stays in the room and out of its shelf" (moves: Lis
     block(:glass, 400, 410, 0, 600),
     block(:counter, 150, 250, 200, 210),
   ]
-  var body = Body { x: 100.0, y: 36.0 }
+  var last_landing = Point { x: 100, y: 0 }
+  var body = Body.standing_at(last_landing, :right)
   for (jets, ticks) in moves {
     for _ in 0..Int(ticks) {
-      body = body.pushed_by(jets).coast(room).body
+      motion = body.pushed_by(jets).coast(room, last_landing)
+      body = motion.body
+      if motion.contact is :landing(spot) { last_landing = spot }
       expect 24.0 <= body.x <= 376.0 and 36.0 <= body.y <= 564.0
       expect not (126.0 < body.x < 274.0 and 164.0 < body.y < 246.0)
     }

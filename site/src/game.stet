@@ -7,7 +7,7 @@ import ./levels { Level }
 import ./pilot { Step }
 import ./planner_state
 import ./records
-import ./scores
+import ./saved_records
 import ./session { Control, Session }
 import ./sound { Speaker }
 import ./soundtrack
@@ -71,13 +71,13 @@ pub fn fly() {
   begin_flying()
 }
 
-// Call this before the press is noted, since it forgets any earlier taps.
+// Call this before the press is noted, since it forgets any earlier presses.
 pub fn take_over(control: Control) {
   if @session.take_over(control) { begin_flying() }
 }
 
 fn begin_flying() {
-  controls.forget_taps()
+  controls.forget_pending_presses()
   planner_state.reset_for_flight()
 }
 
@@ -102,7 +102,7 @@ task repeat_title_flight {
 fn tick() {
   event = @session.tick(controls.take_ears())
   if event == :served and not @session.is_assisted {
-    scores.add_result(@session.level, records.result_of(@session.shift))
+    saved_records.add_result(@session.level, records.result_of(@session.shift))
   }
 
   soundtrack.announce(event)

@@ -8,7 +8,7 @@ import ./kitchen { Dish, Mistake }
 import ./plan
 import ./planner_state
 import ./restart { LeaveKitchen, StartOver }
-import ./saved
+import ./saved_settings
 import ./stepper { Stepper }
 import ./tester { Tester }
 import ./walkthrough
@@ -93,8 +93,8 @@ view Settings() {
       <input
         type="checkbox"
         role="switch"
-        checked={saved.settings.has_sound}
-        on.change={saved.set_sound(checked)}
+        checked={saved_settings.current.has_sound}
+        on.change={saved_settings.set_sound(checked)}
       />
       "Sound"
     </label>
@@ -102,8 +102,8 @@ view Settings() {
       <input
         type="checkbox"
         role="switch"
-        checked={saved.settings.swaps_ears}
-        on.change={saved.set_swapped(checked)}
+        checked={saved_settings.current.swaps_ears}
+        on.change={saved_settings.set_swapped(checked)}
       />
       "Left key flies left"
     </label>

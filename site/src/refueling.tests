@@ -33,7 +33,7 @@ fn landings(layout: Kitchen) -> Set<Point> {
     for x in 0..=kitchen.width {
       body = Body { x: F64(x), y: F64(block.rect.top) + flight.half_height + 0.01 }
       if flight.obstacle(body.x, body.y, layout.blocks) is not none { continue }
-      if body.coast(layout.blocks).contact is :landing(spot) { spots.add(spot) }
+      if body.coast(layout.blocks, layout.start).contact is :landing(spot) { spots.add(spot) }
     }
   }
 

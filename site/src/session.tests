@@ -49,7 +49,8 @@ test "whenever he's taken over, he flies on from there by the player's ears alon
   expect session.shift == alone
 }
 
-// These are from before a demonstration could be taken over.
+// How long each kitchen's demonstration takes. Any change to how he or the autopilot flies is
+// likely to show here.
 table demonstration_ticks(level: Level) -> Int {
   :bistro     => 2775
   :brasserie  => 4462

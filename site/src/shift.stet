@@ -91,7 +91,7 @@ pub fn Shift.tick(edit self, ears: Ears) -> Event {
   spec jets = boiler.release(old @pressure, ears)
   spec is_aloft = old @stance == :flying or (old @stance == :standing and flight.lifts_off(jets))
   spec take_off = (old @last_landing).spot
-  spec motion = (old @body).pushed_by(jets).coast((old @kitchen).blocks, take_off: take_off)
+  spec motion = (old @body).pushed_by(jets).coast((old @kitchen).blocks, take_off)
   spec has_arrived = is_aloft
     and (old @unfixed).is_empty()
     and motion.contact is :landing(spot)
@@ -165,7 +165,7 @@ pub fn Shift.tick(edit self, ears: Ears) -> Event {
   // With an empty boiler he stays on the ground, or else he just falls.
   claim if old @pressure == 0 and old @stance == :standing { @stance == :standing }
   claim if old @pressure == 0 and old @stance == :flying {
-    identical(@body, (old @body).coast(@kitchen.blocks, take_off: take_off).body)
+    identical(@body, (old @body).coast(@kitchen.blocks, take_off).body)
   }
 
   // A flight that ends badly never replaces the landing that he can go back to.
@@ -196,7 +196,7 @@ spec fn is_without(after: [Mistake], before: [Mistake], removed: Mistake) -> Boo
 }
 
 fn Shift.fly(edit self) -> Event {
-  motion = @body.pushed_by(@jets).coast(@kitchen.blocks, take_off: @last_landing.spot)
+  motion = @body.pushed_by(@jets).coast(@kitchen.blocks, @last_landing.spot)
   @body = motion.body
   match motion.contact {
     :clear => :nothing

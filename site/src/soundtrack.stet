@@ -1,14 +1,16 @@
 // When the game makes its sounds.
 import ./boiler
 import ./game
-import ./saved
+import ./saved_settings
 import ./shift { Event }
 import ./sound { Speaker }
 
 // A hidden tab gets no frames, so an ear that was open would go on hissing.
 var is_hidden = false
 
-live is_audible = saved.settings.has_sound and not @is_hidden and game.screen is :flying | :watching
+live is_audible =
+  saved_settings.current.has_sound and not @is_hidden and game.screen is :flying | :watching
+
 live is_steaming = @is_audible and game.shift.is_running()
 live open_ears = [game.jets.left, game.jets.right].count(flow => @is_steaming and flow > 0)
 

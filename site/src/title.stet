@@ -4,7 +4,7 @@ import ./clock
 import ./controls { Side }
 import ./game
 import ./levels { Level }
-import ./scores
+import ./saved_records
 
 pub view Title() {
   <section class="title-card paper">
@@ -22,7 +22,7 @@ pub view Title() {
       <li><span><kbd>"→"</kbd></span>{one_ear(:right)}</li>
     </ul>
     <div class="row">
-      <button class="primary" autofocus on.click={game.open(scores.records.next_to_play())}>
+      <button class="primary" autofocus on.click={game.open(saved_records.current.next_to_play())}>
         "Play"
       </button>
     </div>
@@ -48,7 +48,7 @@ fn one_ear(key: Side) -> Str {
 }
 
 view KitchenButton(level: Level) {
-  live best = scores.records.best(level)
+  live best = saved_records.current.best(level)
   live stars = @best.map(it => it.stars(level)) else 0
 
   <button class="plain" on.click={game.open(level)}>

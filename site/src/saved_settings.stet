@@ -7,7 +7,7 @@ Settings is Json
 
 live settings_slot = storage.slot("chef-settings", Settings {})
 
-pub live settings = @settings_slot.value
+pub live current = @settings_slot.value
 
 pub fn set_swapped(is_on: Bool) { @settings_slot.change(it => it.swaps_ears = is_on) }
 pub fn set_sound(is_on: Bool) { @settings_slot.change(it => it.has_sound = is_on) }

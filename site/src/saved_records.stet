@@ -6,6 +6,6 @@ import ./records { Best, Records }
 
 live records_slot = storage.slot("chef-records", Records {})
 
-pub live records = @records_slot.value
+pub live current = @records_slot.value
 
 pub fn add_result(level: Level, flown: Best) { @records_slot.change(it => it.add(level, flown)) }
