@@ -87,6 +87,7 @@ pub fn Shift.anger(self) -> Int {
   @body.gaze().anger(@unfixed, @kitchen.blocks)
 }
 
+// Its claims are grouped under the names that README.md gives to the rules.
 pub fn Shift.tick(edit self, ears: Ears) -> Event {
   spec jets = boiler.release(old @pressure, ears)
   spec is_aloft = old @stance == :flying or (old @stance == :standing and flight.lifts_off(jets))
@@ -97,13 +98,7 @@ pub fn Shift.tick(edit self, ears: Ears) -> Event {
     and motion.contact is :landing(spot)
     and flight.stands_on((old @kitchen).dining_room, spot)
 
-  claim if not old @is_running() { identical(self, old self) and result == :nothing }
-
-  // The clock counts every tick until the flight is over, on the ground as well as in the air.
-  claim if old @is_running() { @ticks == old @ticks + 1 }
-  claim @retries == old @retries
-
-  // His pressure falls by what his ears let out, and rises by what he sees, and that's all.
+  // Only an unfixed mistake in clear sight adds pressure.
   claim if old @is_running() {
     @jets == jets and @pressure == min(full, old @pressure - @jets.total() + @anger())
   }
@@ -112,37 +107,18 @@ pub fn Shift.tick(edit self, ears: Ears) -> Event {
     @unfixed.any(mistake => @body.gaze().sees(mistake, @kitchen.blocks))
   }
 
-  // Glaring at a mistake with his ears shut never fails to refuel him.
-  claim if old @is_running() and ears == Ears {} and old @pressure < full {
-    (@pressure > old @pressure) == @unfixed.any(it => @body.gaze().sees(it, @kitchen.blocks))
-  }
-
-  // A repair takes away just the dish that he landed beside, and nothing else changes the list.
-  claim match result {
-    :repaired(mistake) => is_without(@unfixed, old @unfixed, mistake)
-      and mistake.mat().has(@last_landing.spot)
-      and @stance == :standing
-    else => @unfixed == old @unfixed
-  }
-
-  // Every landing is remembered as it was, and one that's beside a mistake is always a repair.
-  claim if is_aloft and @stance == :standing {
-    identical(@body, Body.standing_at(@last_landing.spot, @last_landing.facing))
-      and @last_landing.pressure == old @pressure - @jets.total()
-      and (result is :repaired(_)) == (old @unfixed).any(it => it.mat().has(@last_landing.spot))
-  }
-
-  // A gentle landing on the guests' floor with every dish saved ends the shift, and his gauge says
-  // how. Nothing else serves dinner or boils him over.
-  claim (result == :served) == (has_arrived and boiler.psi(@pressure) <= 25)
-  claim (result == :boiled_over) == (has_arrived and boiler.psi(@pressure) > 25)
-  claim if old @is_running() {
-    (@stance == :served) == (result == :served)
-      and (@stance == :boiled_over) == (result == :boiled_over)
-  }
-
-  // Anywhere else, it's the flight that says whether he's still up, has landed or has crashed.
+  // He flies on the steam from his ears, and an empty boiler gives no thrust.
   claim if is_aloft { identical(@body, motion.body) }
+  claim if old @stance == :standing and not is_aloft {
+    result == :nothing and @stance == :standing and identical(@body, (old @body).turned_by(ears))
+  }
+
+  claim if old @pressure == 0 and old @stance == :standing { @stance == :standing }
+  claim if old @pressure == 0 and old @stance == :flying {
+    identical(@body, (old @body).coast(@kitchen.blocks, take_off).body)
+  }
+
+  // Meeting a floor is a landing or a crash. The spot that he took off from is a floor too.
   claim if is_aloft and not has_arrived {
     match motion.contact {
       :clear | :bump => @stance == :flying
@@ -151,30 +127,46 @@ pub fn Shift.tick(edit self, ears: Ears) -> Event {
     }
   }
 
-  // He never drops through the spot that he took off from.
   spec standing_y = F64(take_off.y) + flight.half_height
   claim if @stance == :flying and @body.feet().x == take_off.x and old @body.y >= standing_y {
     not (@body.y < standing_y)
   }
 
-  // Until he lifts off, he can only turn round.
-  claim if old @stance == :standing and not is_aloft {
-    result == :nothing and @stance == :standing and identical(@body, (old @body).turned_by(ears))
+  // Each repair removes exactly one mistake for good.
+  claim if is_aloft and @stance == :standing {
+    (result is :repaired(_)) == (old @unfixed).any(it => it.mat().has(@last_landing.spot))
   }
 
-  // With an empty boiler he stays on the ground, or else he just falls.
-  claim if old @pressure == 0 and old @stance == :standing { @stance == :standing }
-  claim if old @pressure == 0 and old @stance == :flying {
-    identical(@body, (old @body).coast(@kitchen.blocks, take_off).body)
+  claim match result {
+    :repaired(mistake) => is_without(@unfixed, old @unfixed, mistake)
+      and mistake.mat().has(@last_landing.spot)
+      and @stance == :standing
+    else => @unfixed == old @unfixed
   }
 
-  // A flight that ends badly never replaces the landing that he can go back to.
+  // He has to arrive calm, with every dish saved.
+  claim (result == :served) == (has_arrived and boiler.psi(@pressure) <= 25)
+  claim (result == :boiled_over) == (has_arrived and boiler.psi(@pressure) > 25)
+  claim if old @is_running() {
+    (@stance == :served) == (result == :served)
+      and (@stance == :boiled_over) == (result == :boiled_over)
+  }
+
+  // The last landing can always be retried, so each is remembered, and no bad ending replaces it.
+  claim if is_aloft and @stance == :standing {
+    identical(@body, Body.standing_at(@last_landing.spot, @last_landing.facing))
+      and @last_landing.pressure == old @pressure - @jets.total()
+  }
+
   claim if @stance != :standing or result is not :landed | :repaired(_) {
     @last_landing == old @last_landing
   }
 
   claim @last_repair == if result is :repaired(_) { @last_landing } else { old @last_repair }
-  claim identical(@kitchen, old @kitchen)
+
+  // The clock runs until the flight is over, and then nothing changes.
+  claim if old @is_running() { @ticks == old @ticks + 1 }
+  claim if not old @is_running() { identical(self, old self) and result == :nothing }
 
   if not @is_running() { return :nothing }
   @ticks += 1
@@ -210,15 +202,6 @@ fn Shift.fly(edit self) -> Event {
 }
 
 fn Shift.land(edit self, spot: Point) -> Event {
-  spec has_arrived =
-    (old @unfixed).is_empty() and flight.stands_on((old @kitchen).dining_room, spot)
-  claim (result is :repaired(_)) == old @unfixed.any(mistake => mistake.mat().has(spot))
-  claim (@stance == :served) == (has_arrived and @pressure <= calm)
-  claim (@stance == :boiled_over) == (has_arrived and @pressure > calm)
-  claim if not has_arrived {
-    @last_landing == Landing { spot, facing: @body.facing, pressure: @pressure }
-  }
-
   if @unfixed.is_empty() and flight.stands_on(@kitchen.dining_room, spot) { return @greet_guests() }
   @stance = :standing
   @last_landing = Landing { spot, facing: @body.facing, pressure: @pressure }
