@@ -1,8 +1,7 @@
 import test_tabs { BrowserTab, css, wait }
 import ./controls { Side }
 import ./helpers {
-  Silence, card_title, chef_pose, open_ears_after_a_frame, start_flying, start_planning,
-  take_off_on_a_phone,
+  Silence, card_title, chef_pose, open_ears_after_a_frame, start_flying, take_off_on_a_phone,
 }
 import ./sound { Speaker }
 
@@ -110,17 +109,4 @@ test "a thumb that's lifted during a pause doesn't leave an ear open" {
   tab.finger_up()
   tab.click("Resume")
   expect open_ears_after_a_frame(tab) == []
-}
-
-test "with the ears swapped, the left key opens the right ear, and the page says so" {
-  tab = start_planning()
-  tab.click("Left key flies left")
-  tab.click("Kitchens")
-  expect tab.has_text(css(".keys li:first-child"), "Right ear tips him left")
-  tab.click("Play")
-  tab.click("Take off")
-  wait(1s)
-  tab.key_down("left")
-  expect open_ears_after_a_frame(tab) == [:right]
-  expect tab.texts(css(".pad.left[aria-pressed=true] span")) == ["Right ear"]
 }

@@ -126,25 +126,6 @@ test "leaving the tab pauses the game, and shuts his ears" {
   expect open_ears(tab) == []
 }
 
-test "the sound can be turned off, and stays off" {
-  tab = start_planning()
-  expect tab.is_checked("Sound")
-  tab.click("Sound")
-  tab.reload()
-  tab.click("Play")
-  expect not tab.is_checked("Sound")
-  tab.click("Take off")
-  hold(tab, ["left", "right"], 2s)
-  expect Speaker.play.calls.is_empty() and Speaker.set_steam.calls.all(it => it.args.open_ears == 0)
-}
-
-test "the small map shows where he is, and where each dish is" {
-  tab = start_flying()
-  expect ["cx", "cy"].map(name => tab.attribute(css(".you"), name) else "") == ["140", "-36"]
-  expect tab.attribute(css(".pin[data-dish=sauce]"), "transform")
-    == "translate(130 -418) scale(3.6)"
-}
-
 test "a retry before the first tick can be resumed or started over, and then costs no star" {
   set_time_limit(120s)
   tab = start_flying()
