@@ -1,7 +1,7 @@
 import test_tabs { css, wait }
 import ./helpers {
-  Silence, chef_facing, chef_pose, fly, hold, open_ears, open_ears_after_a_frame, psi_shown,
-  start_flying, starting_pose, to_the_cake,
+  Silence, chef_facing, chef_pose, dishes_with, fly, hold, open_ears, open_ears_after_a_frame,
+  psi_shown, saved_shown, start_flying, starting_pose, to_the_cake,
 }
 import ./routes
 import ./sound { Speaker }
@@ -56,6 +56,30 @@ test "landing on the cake's mat saves the cake, and leaves the sauce burning" {
   expect tab.attribute(css("[data-dish=cake] .mat-bed"), "width") == "160"
   fly(tab, to_the_cake)
   expect tab.attribute(css(".station.ruined"), "data-dish") == "sauce"
+}
+
+test "README.md's first hop saves the cake, even if a key is a little early or late" {
+  set_time_limit(120s)
+  (early, late) = (-80ms, 80ms)
+  (rise, tip, push) = each(
+    (0s, 0s, 0s),
+    (early, 0s, 0s),
+    (late, 0s, 0s),
+    (0s, early, 0s),
+    (0s, late, 0s),
+    (0s, 0s, early),
+    (0s, 0s, late),
+  )
+  tab = start_flying()
+  wait(6s)
+  expect psi_shown(tab) == 100
+  tab.key_down("left")
+  hold(tab, ["right"], 1s + rise)
+  wait(1s + tip)
+  hold(tab, ["right"], 500ms + push)
+  tab.key_up("left")
+  wait(3s)
+  expect saved_shown(tab) == "1 of 2" and dishes_with(tab, ".station.ruined") == [:sauce]
 }
 
 test "the guests are delighted when he arrives calm with every dish saved" {
