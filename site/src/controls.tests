@@ -17,7 +17,7 @@ test "a tap that's over before the next frame still turns him round" {
 
 type Control = arrow | letter | pad
 
-fn press(tab: BrowserTab, control: Control, side: Side, time: Duration) {
+fn hold_ear_with(tab: BrowserTab, control: Control, side: Side, time: Duration) {
   match control {
     :arrow => hold(tab, [side.name], time)
     :letter => hold(tab, [if side == :left { "a" } else { "d" }], time)
@@ -40,7 +40,7 @@ test "every press opens its own ear and then shuts it, however it falls between 
   // These waits drift against the frames, so each press begins at another point between two.
   for length in [0ms, 2ms, 5ms, 12ms, 40ms, 90ms, 120ms] {
     for (side, turns_to) in [(Side.right, "left"), (Side.left, "right")] {
-      press(tab, control, side, length)
+      hold_ear_with(tab, control, side, length)
       wait(213ms)
       expect chef_facing(tab) == turns_to and open_ears(tab) == []
     }

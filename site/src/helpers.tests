@@ -163,8 +163,8 @@ pub table Card       | title: Str {
   demonstration_over | "That's one way to do it"
 }
 
-// How long Show me takes to serve dinner there. session.tests holds it to this, in ticks.
-const bistro_demonstration = 23125ms
+// How long Show me takes to serve dinner. session.tests holds it to this, in ticks.
+pub const bistro_demonstration = 23125ms
 
 // From the start of the Bistro's demonstration, this takes over when he's too close to the dining
 // room's floor to miss it.

@@ -1,9 +1,9 @@
 // Taking the chef from the autopilot, on the page.
 import test_tabs { BrowserTab, css, open_tab, wait }
 import ./helpers {
-  Silence, advice_shown, chef_facing, chef_pose, enter, flight_readings, fly, hold, leg_name,
-  move_to_top, plan_on_a_phone, psi_shown, saved_and_time, start_planning, starting_pose,
-  take_over_at_the_last_moment, ticket_dishes, ticket_names, verdict_shown,
+  Silence, advice_shown, bistro_demonstration, chef_facing, chef_pose, enter, flight_readings, fly,
+  hold, leg_name, move_to_top, plan_on_a_phone, psi_shown, saved_and_time, start_planning,
+  starting_pose, take_over_at_the_last_moment, ticket_dishes, ticket_names, verdict_shown,
 }
 import ./routes
 import ./sound { Speaker }
@@ -160,7 +160,7 @@ test "a demonstration that has ended can't be taken over, and the verdict outlas
   tab.set_frame_rate(10)
   tab.click("Test my plan")
   tab.click("Show me")
-  wait(24s)
+  wait(bistro_demonstration + 1s)
   tab.press("left")
   tab.click("Right ear")
   wait(1s)
